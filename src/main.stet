@@ -1,0 +1,28 @@
+import cli
+import net
+import tasks
+import server/listener
+import ./library
+import ./talk
+
+// Sends a sampled piano in an order that makes it playable early.
+data Options is cli.Cli {
+  listen: net.Address,  // where clients connect
+  piano: cli.File,      // the folder of recordings, each named KEY-STRENGTH.wav
+}
+
+// The exit code is 2 for a bad option, and 1 for any other failure.
+fn main() {
+  options = cli.read<Options>("piano-server")
+  address = options.listen
+  piano = library.load(options.piano.path())
+  has_listened = listener.serve(
+    address.host,
+    address.port,
+    talk.options,
+    port => Console.line("listening on {address.line_with_port(port)}"),
+    connection => talk.handle_connection(edit connection, piano),
+    talk.send_goodbye,
+  )
+  if not has_listened { tasks.quit(1) }
+}
