@@ -1,0 +1,20 @@
+// Made-up recordings, for the other tests.
+
+pub fn chunk(name: Str, contents: [u8]) -> List<u8> {
+  padding = List.filled(contents.size % 2, u8(0))
+  concat([name, u32(contents.size).le_bytes(), contents, padding])
+}
+
+// 8-bit mono.
+pub fn format_chunk(bytes_per_second: u32) -> List<u8> {
+  rate = bytes_per_second.le_bytes()
+  chunk("fmt ", concat([[1, 0, 1, 0], rate, rate, [1, 0, 8, 0]]))
+}
+
+pub fn wav_of(chunks: [u8]) -> List<u8> { chunk("RIFF", concat(["WAVE", chunks])) }
+
+// A file of 144 bytes that differs for each note: 44 of header, and then one second of sound.
+pub fn wav_file(key: Int, strength: Int) -> List<u8> {
+  sound = List.filled_by(50, i => "{i}:{key}/{strength} ").join("")
+  wav_of(format_chunk(100) + chunk("data", sound[..100]))
+}

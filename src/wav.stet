@@ -1,0 +1,46 @@
+// Finds the sound in a WAV file. The server never decodes it.
+
+pub table Error | message: Literal {
+  not_wav       | "isn't a WAV file"
+  no_format     | "doesn't give the format of its sound"
+  no_sound      | "has no sound"
+  cut_short     | "is cut short"
+}
+
+pub data Sound { start: Size, size: u32, bytes_per_second: u32 }
+  where size > 0, bytes_per_second > 0
+
+const file_header_size = 12
+const chunk_header_size = 8
+const format_size = 16
+
+// `bytes_at(offset, size)` reads part of the file, or returns none if the file ends first.
+pub fn find_sound<E>(bytes_at: fn(Int, Int) -> List<u8>? fails E) -> Sound fails E | Error {
+  header = bytes_at(0, file_header_size) else fail Error.not_wav
+  if not header.starts_with("RIFF") or not header.ends_with("WAVE") { fail Error.not_wav }
+
+  var offset = file_header_size
+  var rate: u32? = none
+  loop {
+    chunk = bytes_at(offset, chunk_header_size) else fail Error.no_sound
+    size = chunk.le32(4) else panic("a chunk's header has its size")
+    start = offset + chunk_header_size
+    if chunk.starts_with("fmt ") and size >= format_size {
+      rate = (bytes_at(start, format_size) else fail Error.cut_short).le32(8)
+    } else if chunk.starts_with("data") {
+      bytes_per_second = rate else fail Error.no_format
+      if bytes_per_second == 0 { fail Error.no_format }
+      if size == 0 { fail Error.no_sound }
+      if bytes_at(start + size - 1, 1) is none { fail Error.cut_short }
+      return Sound { start, size, bytes_per_second }
+    }
+
+    offset = start + Int(size).round_up(2)  // Chunks are padded to an even size.
+  }
+}
+
+// Returns how much of the file a player needs, to play the sound for this long.
+pub fn Sound.bytes_to_play(self, time: Duration) -> Int {
+  wanted = time.micros().mul_div(@bytes_per_second, 1_000_000, :ceiling)
+  @start + if wanted is some(bytes) and bytes < @size { bytes } else { Int(@size) }
+}

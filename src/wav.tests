@@ -1,0 +1,38 @@
+import ./samples { chunk, format_chunk, wav_file, wav_of }
+
+fn sound_in(file: [u8]) -> Sound {
+  find_sound((offset, size) => copy (try file.slice(offset, offset + size)))
+}
+
+test "a beginning is the header and the first moments of sound" {
+  sound = sound_in(wav_file(60, 1))
+  expect sound.bytes_to_play(1us) == 45
+  expect sound.bytes_to_play(300ms) == 74
+  expect sound.bytes_to_play(each(1s, 1h)) == 144
+}
+
+test "the longest beginning at the highest rate is the whole sound" {
+  sound = sound_in(wav_of(format_chunk(0xffff_ffff) + chunk("data", "la")))
+  expect sound.bytes_to_play(Duration.from_seconds(Int.max_value())) == 46
+}
+
+test "other chunks don't count as sound" {
+  file = wav_of(chunk("bext", "x".repeat(601)) + format_chunk(100) + chunk("data", "lalala"))
+  expect sound_in(file) == Sound { start: 654, size: 6, bytes_per_second: 100 }
+}
+
+test "a file that can't be played is refused" {
+  expect sound_in("fLaC, and some more") fails :not_wav
+  expect sound_in(wav_of(chunk("data", "la"))) fails :no_format
+  expect sound_in(wav_of(format_chunk(0) + chunk("data", "la"))) fails :no_format
+  expect sound_in(wav_of(format_chunk(100))) fails :no_sound
+  expect sound_in(wav_of(format_chunk(100) + chunk("data", ""))) fails :no_sound
+  expect sound_in(wav_file(60, 1)[..143]) fails :cut_short
+}
+
+test "the sound is inside the file, however that's damaged" (changes: List<(u8, u8)>) {
+  var file = wav_file(60, 1)
+  for (position, byte) in changes { file[position % 44] = byte }
+  sound = sound_in(file) catch _ { return }
+  expect sound.start < sound.bytes_to_play(1s) <= file.size
+}
