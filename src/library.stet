@@ -2,8 +2,17 @@
 import error
 import io
 import ./keyboard { Keyboard, Note }
+import ./recording { Builder, Recording }
+import ./wav
 
-pub type Library { pub readonly keyboard: Keyboard }
+pub type PieceSize = Int where 1 <= it <= 1 << 20, "has to be from 1 to 1048576"
+
+// The sound stays on the disk, and all connections share these descriptions of it.
+pub type Library {
+  pub readonly keyboard: Keyboard,
+  pub readonly piece_size: PieceSize,
+  pub readonly recordings: Map<Note, Frozen<Recording>>,
+}
 
 fn file_name(note: Note) -> Text { "{note.key}-{note.strength}.wav" }
 
@@ -18,7 +27,20 @@ fn note_named(name: Str) -> Note? {
 expect note_named("60-2.wav") == Note { key: 60, strength: 2 }
 expect note_named(each("060-2.wav", "60-0.wav", "128-1.wav", "60.wav", "60-2.WAV")) is none
 
-pub fn load(folder: Path) -> Library { Library { keyboard: find_keyboard(folder) } }
+pub fn load(folder: Path, piece_size: PieceSize, beginning: Duration) -> Library {
+  keyboard = find_keyboard(folder)
+  var recordings = Map<Note, Frozen<Recording>>()
+  for note in keyboard.notes() {
+    file = io.open("{folder}/{file_name(note)}")
+    recording = read_recording(file, piece_size, beginning) catch wav.Error(problem) {
+      fail error.other("{file_name(note)} {problem.message}")
+    }
+
+    recordings[note] = Frozen.of(recording)
+  }
+
+  Library { keyboard, piece_size, recordings }
+}
 
 // A piano with a gap is refused, since its download could never give each note its own recording.
 fn find_keyboard(folder: Path) -> Keyboard {
@@ -34,4 +56,19 @@ fn find_keyboard(folder: Path) -> Keyboard {
   }
 
   keyboard
+}
+
+fn read_recording(file: io.File, piece_size: PieceSize, beginning: Duration) -> Recording {
+  sound = wav.find_sound((offset, size) => file.read_exact(offset, size))
+  file_size = file.size()
+  if file_size < sound.start + sound.size { fail wav.Error.cut_short }  // It has just shrunk.
+
+  var builder = Builder(), offset = 0
+  while offset < file_size {
+    size = min(piece_size, file_size - offset)
+    builder.add_piece(file.read_exact(offset, size) else fail wav.Error.cut_short)
+    offset += size
+  }
+
+  builder.finish(sound.bytes_to_play(beginning))
 }

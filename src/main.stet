@@ -5,17 +5,21 @@ import server/listener
 import ./library
 import ./talk
 
+type Beginning = Duration where it > 0s, "has to be more than 0s"
+
 // Sends a sampled piano in an order that makes it playable early.
 data Options is cli.Cli {
-  listen: net.Address,  // where clients connect
-  piano: cli.File,      // the folder of recordings, each named KEY-STRENGTH.wav
+  listen: net.Address,                      // where clients connect
+  piano: cli.File,                          // the folder of recordings, each named KEY-STRENGTH.wav
+  beginning: Beginning = 500ms,             // how much of a recording's sound makes it playable
+  piece_bytes: library.PieceSize = 65_536,  // the size of each checked piece
 }
 
 // The exit code is 2 for a bad option, and 1 for any other failure.
 fn main() {
   options = cli.read<Options>("piano-server")
   address = options.listen
-  piano = library.load(options.piano.path())
+  piano = library.load(options.piano.path(), options.piece_bytes, options.beginning)
   has_listened = listener.serve(
     address.host,
     address.port,

@@ -1,13 +1,19 @@
 // These tests run the real main on a simulated network, disk and clock.
 import server/scenarios { checkpoint, remove_file, send_sigterm, start, write_bytes, write_file }
+import ./samples { wav_file }
 
-const arguments: [Str] = ["--listen", "127.0.0.1:8090", "--piano", "piano"]
+// Each recording has four pieces, and the first two are its beginning.
+const arguments: [Str] = [
+  "--listen", "127.0.0.1:8090", "--piano", "piano", "--piece-bytes", "40", "--beginning", "200ms",
+]
 
 // Runs `scenario` on a disk that has a piano with the keys 60 to 65, at three strengths.
 fn with_piano(scenario: fn()) {
   scenarios.run(main, autostart: false, settings: arguments, () => {
     for key in 60..=65 {
-      for strength in 1..=3 { write_file("piano/{key}-{strength}.wav", "") }
+      for strength in 1..=3 {
+        write_file("piano/{key}-{strength}.wav", wav_file(key, strength))
+      }
     }
 
     scenario()
@@ -43,7 +49,10 @@ test "hello describes the piano, whatever else is in its folder" with scenarios 
     write_file("piano/LICENSE.txt", "")
     write_file("piano/._60-1.wav", "")
     start([])
-    expect send("a", "hello\n") == "piano 60 65 3\nok\n"
+    lines = send("a", "hello\n").lines()
+    expect lines.size == 20
+    expect lines[..2] == ["piano 60 65 3 40", "recording 60 1 144 80"]
+    expect lines[18..] == ["recording 65 3 144 80", "ok"]
   })
 }
 
@@ -58,6 +67,13 @@ test "a piano with a misnamed recording is refused" with scenarios {
   with_piano(() => {
     write_file("piano/C4.wav", "")
     expect_no_start("isn't named KEY-STRENGTH.wav")
+  })
+}
+
+test "a piano with a broken recording is refused" with scenarios {
+  with_piano(() => {
+    write_file("piano/61-1.wav", wav_file(61, 1)[..100])
+    expect_no_start("is cut short")
   })
 }
 

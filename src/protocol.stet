@@ -1,5 +1,6 @@
 // The lines that clients and the server send.
-import ./keyboard { Keyboard }
+import ./keyboard { Keyboard, Note }
+import ./library { Library }
 
 pub const max_line_size = 256
 
@@ -20,6 +21,14 @@ pub fn parse_command(line: [u8]) -> Command? {
 
 pub fn refusal_line(refusal: Refusal) -> Text { "error {refusal.name} {refusal.message}\n" }
 
-pub fn catalog(keyboard: Keyboard) -> Text {
-  "piano {keyboard.lowest} {keyboard.highest} {keyboard.strengths}\nok\n"
+fn words(note: Note) -> Text { "{note.key} {note.strength}" }
+
+pub fn catalog(library: Library) -> Text {
+  Keyboard { lowest, highest, strengths } = library.keyboard
+  var lines = "piano {lowest} {highest} {strengths} {library.piece_size}\n"
+  for note, recording in library.recordings {
+    lines.add("recording {words(note)} {recording.size()} {recording.beginning_size()}\n")
+  }
+
+  lines + "ok\n"
 }

@@ -19,7 +19,7 @@ pub fn handle_connection(edit connection: listener.Connection, library: Library)
     command =
       protocol.parse_command(line) else return connection.send(protocol.refusal_line(:bad_command))
     match command {
-      :hello => connection.send(protocol.catalog(library.keyboard))
+      :hello => connection.send(protocol.catalog(library))
     }
   }
 }

@@ -1,0 +1,48 @@
+// How a recording's file is cut into pieces, and what each piece is checked against.
+import crc
+import sha256 { Sha256 }
+
+pub type Digest = [u8; 32]
+
+pub data Piece {
+  offset: Size,
+  size: Size,
+  crc: u32,        // Of this piece alone, so that the server can check what it reads from its disk.
+  digest: Digest,  // The SHA-256 of the file from its start to the end of this piece.
+}
+
+pub fn Piece.end(self) -> Int { @offset + @size }
+
+// The beginning is the first `beginning_pieces` pieces, and the tail is the rest.
+pub data Recording { pieces: List<Piece>, beginning_pieces: Size }
+  where 1 <= beginning_pieces <= pieces.size
+
+// Returns the number of bytes in the first `count` pieces.
+pub fn Recording.bytes_in(self, count: Size) -> Int {
+  require count <= @pieces.size
+
+  if count == 0 { 0 } else { @pieces[count - 1].end() }
+}
+
+pub fn Recording.size(self) -> Int { @bytes_in(@pieces.size) }
+pub fn Recording.beginning_size(self) -> Int { @bytes_in(@beginning_pieces) }
+
+// Describes a file that it's given a piece at a time.
+pub type Builder { pieces: List<Piece> = [], size: Size = 0, hash: Sha256 = Sha256.new() }
+
+pub fn Builder.new() -> Builder { Builder {} }
+
+pub fn Builder.add_piece(edit self, bytes: [u8]) {
+  @hash.add(bytes)
+  digest = @hash.digest()
+  @pieces.push(Piece { offset: @size, size: bytes.size, crc: crc.crc32(0, bytes), digest })
+  @size += bytes.size
+}
+
+// The beginning is rounded up to whole pieces.
+pub fn Builder.finish(take self, beginning_size: Int) -> Recording {
+  require 0 < beginning_size <= @size
+
+  beginning_pieces = @pieces.count(piece => piece.offset < beginning_size)
+  Recording { pieces: @pieces, beginning_pieces }
+}
