@@ -2,6 +2,7 @@
 
 pub type KeyNumber = Int where 0 <= it <= 127  // As in MIDI, where middle C is 60.
 pub type Strength = Int where 1 <= it <= 127   // 1 is the softest.
+pub type Semitones = Int where 0 <= it <= 127, "has to be from 0 to 127"
 
 // A key at one strength. The piano has a recording of each note.
 pub data Note { key: KeyNumber, strength: Strength }
@@ -12,6 +13,9 @@ pub fn Note.parse(key: Str, strength: Str) -> Note? {
     strength: try Strength.of(try strength.parse_digits(10)),
   }
 }
+
+pub fn Note.pitch_distance(self, other: Note) -> Int { (@key - other.key).abs() }
+pub fn Note.strength_distance(self, other: Note) -> Int { (@strength - other.strength).abs() }
 
 // Every key from `lowest` to `highest`, at every strength from 1 to `strengths`.
 pub data Keyboard { lowest: KeyNumber, highest: KeyNumber, strengths: Strength }
@@ -27,10 +31,24 @@ pub fn Keyboard.around(notes: [Note]) -> Keyboard? {
   }
 }
 
+pub fn Keyboard.has(self, note: Note) -> Bool {
+  @lowest <= note.key <= @highest and note.strength <= @strengths
+}
+
 pub fn Keyboard.notes(self) -> List<Note> {
+  claim every note: Note { result.has(note) == @has(note) }
+
   var notes = List<Note>()
-  for key in @lowest..=@highest {
-    for strength in 1..=@strengths { notes.push(Note { key, strength }) }
+  for key in @lowest..@highest + 1 {
+    invariant every note: Note { notes.has(note) == (@has(note) and note.key < key) }
+
+    for strength in 1..@strengths + 1 {
+      invariant every note: Note {
+        notes.has(note) == (@has(note) and (note.key, note.strength) < (key, strength))
+      }
+
+      notes.push(Note { key, strength })
+    }
   }
 
   notes

@@ -1,0 +1,71 @@
+// The map of which recording a player should use for each note.
+import ./keyboard { Keyboard, Note, Semitones }
+
+pub type StandIns {
+  pub readonly keyboard: Keyboard,
+  pub readonly max_shift: Semitones,
+  pub readonly playable: Set<Note> = Set(),       // The recordings that have been added.
+  pub readonly sources: Map<Note, Note> = Map(),  // A note that isn't here is still silent.
+}
+  claim every note, source in @sources {
+    @keyboard.has(note) and @playable.has(source) and (note.key - source.key).abs() <= @max_shift
+  }
+  // Each note has the best recording within reach, so the order of arrival doesn't matter.
+  claim every note: Note {
+    every other in @playable {
+      if @keyboard.has(note) and note.pitch_distance(other) <= @max_shift {
+        @sources.get(note) is some(source) and not is_better(note, other, source)
+      }
+    }
+  }
+  claim every method { is_no_worse(old @sources, @sources) }
+
+// No note has gone silent or is shifted further. At the same shift, none is further in strength.
+pub spec fn is_no_worse(before: Map<Note, Note>, after: Map<Note, Note>) -> Bool {
+  every note, was in before {
+    after.get(note) is some(now)
+      and (now.key - note.key).abs() <= (was.key - note.key).abs()
+      and ((now.key - note.key).abs() < (was.key - note.key).abs()
+        or (now.strength - note.strength).abs() <= (was.strength - note.strength).abs())
+  }
+}
+
+// Pitch matters most, and then strength. A tie goes to the higher and then the softer recording,
+// since a note that's too mellow stands out less than one that's too bright.
+fn is_better(note: Note, a: Note, b: Note) -> Bool {
+  (note.pitch_distance(a), note.strength_distance(a), -a.key, a.strength)
+    < (note.pitch_distance(b), note.strength_distance(b), -b.key, b.strength)
+}
+
+pub fn StandIns.new(keyboard: Keyboard, max_shift: Semitones) -> StandIns {
+  StandIns { keyboard, max_shift }
+}
+
+// Makes a recording playable, and returns the notes that have moved to it.
+pub fn StandIns.add(edit self, recording: Note) -> List<Note> {
+  claim @keyboard == old @keyboard and @max_shift == old @max_shift
+  claim every note: Note {
+    @playable.has(note) == (note == recording or (old @playable).has(note))
+  }
+
+  // A client that applies these changes has the same map as the server.
+  claim every note: Note {
+    if result.has(note) {
+      @sources.get(note) == recording
+    } else {
+      @sources.get(note) == (old @sources).get(note)
+    }
+  }
+
+  moved = @keyboard.notes().filter(note => @would_improve(note, recording))
+  for note in moved { @sources[note] = recording }
+  @playable.add(recording)
+  moved
+}
+
+fn StandIns.would_improve(self, note: Note, recording: Note) -> Bool {
+  if note.pitch_distance(recording) > @max_shift { return false }
+  is_better(note, recording, @sources.get(note) else return true)
+}
+
+pub fn StandIns.covers_keyboard(self) -> Bool { @keyboard.notes().all(note => @sources.has(note)) }
