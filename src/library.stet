@@ -13,6 +13,17 @@ pub type Library {
   pub readonly piece_size: PieceSize,
   pub readonly recordings: Map<Note, Frozen<Recording>>,
 }
+  claim every note: Note { @recordings.has(note) == @keyboard.has(note) }
+
+pub fn Library.new<E>(
+  keyboard: Keyboard,
+  piece_size: PieceSize,
+  recording_of: fn(Note) -> Recording fails E,
+) -> Library fails E {
+  var recordings = Map<Note, Frozen<Recording>>()
+  for note in keyboard.notes() { recordings[note] = Frozen.of(recording_of(note)) }
+  Library { keyboard, piece_size, recordings }
+}
 
 fn file_name(note: Note) -> Text { "{note.key}-{note.strength}.wav" }
 
@@ -28,18 +39,12 @@ expect note_named("60-2.wav") == Note { key: 60, strength: 2 }
 expect note_named(each("060-2.wav", "60-0.wav", "128-1.wav", "60.wav", "60-2.WAV")) is none
 
 pub fn load(folder: Path, piece_size: PieceSize, beginning: Duration) -> Library {
-  keyboard = find_keyboard(folder)
-  var recordings = Map<Note, Frozen<Recording>>()
-  for note in keyboard.notes() {
+  Library(find_keyboard(folder), piece_size, note => {
     file = io.open("{folder}/{file_name(note)}")
-    recording = read_recording(file, piece_size, beginning) catch wav.Error(problem) {
+    read_recording(file, piece_size, beginning) catch wav.Error(problem) {
       fail error.other("{file_name(note)} {problem.message}")
     }
-
-    recordings[note] = Frozen.of(recording)
-  }
-
-  Library { keyboard, piece_size, recordings }
+  })
 }
 
 // A piano with a gap is refused, since its download could never give each note its own recording.

@@ -1,4 +1,7 @@
 // Made-up recordings, for the other tests.
+import ./keyboard { Keyboard }
+import ./library { Library }
+import ./recording { Builder }
 
 pub fn chunk(name: Str, contents: [u8]) -> List<u8> {
   padding = List.filled(contents.size % 2, u8(0))
@@ -17,4 +20,13 @@ pub fn wav_of(chunks: [u8]) -> List<u8> { chunk("RIFF", concat(["WAVE", chunks])
 pub fn wav_file(key: Int, strength: Int) -> List<u8> {
   sound = List.filled_by(50, i => "{i}:{key}/{strength} ").join("")
   wav_of(format_chunk(100) + chunk("data", sound[..100]))
+}
+
+// Each recording has four pieces, and the first two are its beginning.
+pub fn library_of(keyboard: Keyboard) -> Library {
+  Library(keyboard, 40, note => {
+    var builder = Builder()
+    for piece in wav_file(note.key, note.strength).chunks(40) { builder.add_piece(piece) }
+    builder.finish(80)
+  })
 }

@@ -1,0 +1,108 @@
+// What one client has been sent, what it has shown to be intact, and the map that follows.
+import ./keyboard { Note, Semitones }
+import ./library { Library }
+import ./recording { Digest, Piece, Recording }
+import ./stand_ins { StandIns }
+
+// A recording's pieces are sent and verified in order, so two counts say how far it has got.
+pub data Progress { recording: Frozen<Recording>, verified: Size = 0, sent: Size = 0 }
+  where verified <= sent <= recording.pieces.size
+
+pub fn Progress.is_playable(self) -> Bool { @verified >= @recording.beginning_pieces }
+pub fn Progress.is_complete(self) -> Bool { @verified == @recording.pieces.size }
+pub fn Progress.is_beginning_sent(self) -> Bool { @sent >= @recording.beginning_pieces }
+pub fn Progress.is_all_sent(self) -> Bool { @sent == @recording.pieces.size }
+
+pub type Download { pub readonly progress: Map<Note, Progress>, pub readonly map: StandIns }
+  claim every note: Note { @progress.has(note) == @map.keyboard.has(note) }
+  claim every note: Note {
+    @map.playable.has(note) == (@progress.get(note) is some(progress) and progress.is_playable())
+  }
+  claim every method {
+    stand_ins.is_no_worse(old @map.sources, @map.sources) and @map.max_shift == old @map.max_shift
+  }
+  // Only `verify` counts anything as verified.
+  claim every method except [verify] {
+    every note: Note {
+      verified_pieces(self, note) == verified_pieces(old self, note)
+    }
+  }
+
+spec fn verified_pieces(download: Download, note: Note) -> Int {
+  if download.progress.get(note) is some(progress) { progress.verified } else { 0 }
+}
+
+pub proof fn map_is_safe_to_play(download: Download) {
+  claim every note, source in download.map.sources {
+    download.progress.get(source) is some(progress)
+      and progress.verified >= progress.recording.beginning_pieces
+      and (source.key - note.key).abs() <= download.map.max_shift
+  }
+}
+
+pub fn Download.new(library: Library, max_shift: Semitones) -> Download {
+  claim result.map.max_shift == max_shift and result.map.keyboard == library.keyboard
+  claim every note, progress in result.progress {
+    progress.sent == 0 and library.recordings.get(note) == progress.recording
+  }
+
+  var progress = Map<Note, Progress>()
+  for note, recording in library.recordings { progress[note] = Progress { recording } }
+  Download { progress, map: StandIns(library.keyboard, max_shift) }
+}
+
+pub fn Download.progress_of(self, note: Note) -> read Progress {
+  @progress.get(note) else panic("the note is on the keyboard")
+}
+
+// Counts a recording's next piece as sent, and returns it.
+pub fn Download.take_piece(edit self, note: Note) -> Piece {
+  edit progress = @progress.get(note) else panic("the note is on the keyboard")
+  piece = progress.recording.pieces[progress.sent]
+  progress.sent += 1
+  piece
+}
+
+pub type Verdict = intact(moved: List<Note>) | damaged
+
+// Checks the client's digest of a recording's first `count` pieces.
+pub fn Download.verify(edit self, note: Note, count: Size, digest: Digest) -> Verdict {
+  require 1 <= count <= @progress_of(note).recording.pieces.size
+  claim (result is :intact(_))
+    == (digest == (old self).progress_of(note).recording.pieces[count - 1].digest)
+  claim every other: Note {
+    was = verified_pieces(old self, other)
+    verified_pieces(self, other)
+      == if other == note and result is :intact(_) { max(was, count) } else { was }
+  }
+
+  var progress = copy @progress_of(note)
+  if digest != progress.recording.pieces[count - 1].digest {
+    // One damaged piece spoils the digests of those that were already on their way behind it.
+    // Going back for each of those too would send the same pieces several times.
+    if count == progress.verified + 1 {
+      @progress[note] = Progress { ..progress, sent: progress.verified }
+    }
+
+    return :damaged
+  }
+
+  was_playable = progress.is_playable()
+  progress.sent = max(progress.sent, count)
+  progress.verified = max(progress.verified, count)
+  is_newly_playable = progress.is_playable() and not was_playable
+  @progress[note] = progress
+  :intact(if is_newly_playable { @map.add(note) } else { [] })
+}
+
+pub fn Download.is_complete(self) -> Bool {
+  claim result
+    == every _, progress in @progress { progress.verified == progress.recording.pieces.size }
+
+  // At completion, every key and strength uses its own recording.
+  claim every note: Note {
+    if result and @map.keyboard.has(note) { @map.sources.get(note) == note }
+  }
+
+  @progress.all((_, progress) => progress.is_complete())
+}
