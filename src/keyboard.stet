@@ -35,6 +35,8 @@ pub fn Keyboard.has(self, note: Note) -> Bool {
   @lowest <= note.key <= @highest and note.strength <= @strengths
 }
 
+pub fn Keyboard.middle_strength(self) -> Strength { @strengths.ceil_div(2) }
+
 pub fn Keyboard.notes(self) -> List<Note> {
   claim every note: Note { result.has(note) == @has(note) }
 
