@@ -1,0 +1,88 @@
+// Decides which recording's next piece a client gets.
+import ./download { Download, Progress }
+import ./keyboard { Keyboard, Note }
+import ./spread { Spread }
+
+const middle_c = 60
+
+// The most urgent comes first.
+type Stage = spread_beginning | other_beginning | other_tail
+
+// These compare field by field, and the least is sent first.
+data Priority {
+  stage: Int,
+  depth: Int,  // Tails grow evenly, and strengths are filled in from coarse to fine.
+  from_middle_c: Int,
+}
+
+Priority is Ordered
+
+// Returns none once every piece has been sent.
+pub fn pick(download: Download) -> Note? {
+  claim (result is none) == every _, progress in download.progress { progress.is_all_sent() }
+  claim if result is some(note) {
+    download.progress.get(note) is some(progress) and not progress.is_all_sent()
+  }
+
+  // Nothing goes ahead of the spread's beginnings.
+  claim every other: Note {
+    if lacks_spread_beginning(download, other) {
+      result is some(note) and lacks_spread_beginning(download, note)
+    }
+  }
+
+  spread = Spread.of(download.map)
+  var best: (Note, Priority)? = none
+  for note, progress in download.progress {
+    invariant if best is some((chosen, least)) {
+      least.stage >= 0 and (least.stage == 0) == lacks_spread_beginning(download, chosen)
+    }
+
+    invariant every other: Note {
+      if lacks_spread_beginning(download, other) and not _rest.has(other) {
+        best is some((_, least)) and least.stage == 0
+      }
+    }
+
+    if progress.is_all_sent() { continue }
+    priority = priority_of(note, progress, spread)
+    if best is some((_, least)) and least <= priority { continue }
+    best = (note, priority)
+  }
+
+  (try best).0
+}
+
+spec fn lacks_spread_beginning(download: Download, note: Note) -> Bool {
+  Spread.of(download.map).has(note)
+    and download.progress.get(note) is some(progress)
+    and progress.sent < progress.recording.beginning_pieces
+}
+
+fn priority_of(note: Note, progress: Progress, spread: Spread) -> Priority {
+  is_tail = progress.is_beginning_sent()
+  Priority {
+    stage: Int(stage_of(is_tail, spread.has(note))),
+    depth: if is_tail { progress.sent } else { halvings_to_reach(note, spread.keyboard) },
+    from_middle_c: (note.key - middle_c).abs(),
+  }
+}
+
+table stage_of(is_tail: Bool, is_in_spread: Bool) -> Stage {
+  false | true  => :spread_beginning
+  false | false => :other_beginning
+  true  | _     => :other_tail
+}
+
+// Returns 0 for the middle strength, 1 for the middle of each half, and so on.
+fn halvings_to_reach(note: Note, keyboard: Keyboard) -> Int {
+  var low = 1, high = Int(keyboard.strengths), halvings = 0
+  while low < high {
+    middle = (low + high) / 2
+    if note.strength == middle { break }
+    if note.strength < middle { high = middle - 1 } else { low = middle + 1 }
+    halvings += 1
+  }
+
+  halvings
+}
