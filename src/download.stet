@@ -12,6 +12,7 @@ pub fn Progress.is_playable(self) -> Bool { @verified >= @recording.beginning_pi
 pub fn Progress.is_complete(self) -> Bool { @verified == @recording.pieces.size }
 pub fn Progress.is_beginning_sent(self) -> Bool { @sent >= @recording.beginning_pieces }
 pub fn Progress.is_all_sent(self) -> Bool { @sent == @recording.pieces.size }
+pub fn Progress.verified_size(self) -> Int { @recording.bytes_in(@verified) }
 
 pub type Download { pub readonly progress: Map<Note, Progress>, pub readonly map: StandIns }
   claim every note: Note { @progress.has(note) == @map.keyboard.has(note) }

@@ -2,7 +2,7 @@
 import error
 import io
 import ./keyboard { Keyboard, Note }
-import ./recording { Builder, Recording }
+import ./recording { Builder, Piece, Recording }
 import ./wav
 
 pub type PieceSize = Int where 1 <= it <= 1 << 20, "has to be from 1 to 1048576"
@@ -76,4 +76,14 @@ fn read_recording(file: io.File, piece_size: PieceSize, beginning: Duration) -> 
   }
 
   builder.finish(sound.bytes_to_play(beginning))
+}
+
+// Fails if the piece isn't as it was when the library was loaded. A client could never verify it,
+// and would ask for it forever.
+pub fn read_piece(folder: Path, note: Note, piece: Piece) -> List<u8> {
+  contents = io.open("{folder}/{file_name(note)}").read_exact(piece.offset, piece.size)
+  match take contents {
+    some(bytes) if piece.matches(bytes) => bytes
+    else => fail error.other("{file_name(note)} has changed since the server started")
+  }
 }

@@ -2,6 +2,7 @@ import cli
 import net
 import tasks
 import server/listener
+import ./keyboard { Semitones }
 import ./library
 import ./talk
 
@@ -11,6 +12,7 @@ type Beginning = Duration where it > 0s, "has to be more than 0s"
 data Options is cli.Cli {
   listen: net.Address,                      // where clients connect
   piano: cli.File,                          // the folder of recordings, each named KEY-STRENGTH.wav
+  max_shift: Semitones = 3,                 // how many semitones a stand-in may be shifted
   beginning: Beginning = 500ms,             // how much of a recording's sound makes it playable
   piece_bytes: library.PieceSize = 65_536,  // the size of each checked piece
 }
@@ -19,11 +21,17 @@ data Options is cli.Cli {
 fn main() {
   options = cli.read<Options>("piano-server")
   address = options.listen
-  piano = library.load(options.piano.path(), options.piece_bytes, options.beginning)
+  folder = options.piano.path()
+  piano = talk.Piano {
+    folder,
+    library: library.load(folder, options.piece_bytes, options.beginning),
+    max_shift: options.max_shift,
+  }
+
   has_listened = listener.serve(
     address.host,
     address.port,
-    talk.options,
+    talk.options(piano),
     port => Console.line("listening on {address.line_with_port(port)}"),
     connection => talk.handle_connection(edit connection, piano),
     talk.send_goodbye,

@@ -1,4 +1,6 @@
 // These tests run the real main on a simulated network, disk and clock.
+import codec
+import sha256
 import server/scenarios { checkpoint, remove_file, send_sigterm, start, write_bytes, write_file }
 import ./samples { wav_file }
 
@@ -30,6 +32,17 @@ fn with_server(scenario: fn()) {
 // Sends text on the named connection, which stays open, and returns what arrives within a second.
 fn send(connection: Str, text: Str) -> Text {
   write_bytes(connection, text, 1s).bytes().utf8_lossy()
+}
+
+// The report of a client that has the first `size` bytes of a recording intact.
+fn got(key: Int, strength: Int, size: Int) -> Text {
+  "got {key} {strength} {size} {codec.hex(sha256.sha256(wav_file(key, strength)[..size]))}\n"
+}
+
+fn expect_piece(connection: Str, key: Int, strength: Int, offset: Int) {
+  bytes = copy wav_file(key, strength)[offset..].first_items(40)
+  expected = concat(["piece {key} {strength} {offset} {bytes.size}\n", bytes])
+  expect write_bytes(connection, "next\n", 1s).bytes() == expected
 }
 
 fn expect_refusal(connection: Str, text: Str, code: Str) {
@@ -77,10 +90,52 @@ test "a piano with a broken recording is refused" with scenarios {
   })
 }
 
+test "one verified beginning makes this whole keyboard playable" with scenarios {
+  with_server(() => {
+    expect_piece("a", 63, 2, 0)
+    expect_piece("a", 63, 2, 40)
+    expect send("a", got(63, 2, 40)) == "ok\n"
+
+    map = List.filled_by(18, i => "map {60 + i / 3} {1 + i % 3} 63 2\n").join("")
+    expect send("a", got(63, 2, 80)) == map + "ok\n"
+  })
+}
+
+test "a damaged piece stays out of the map, and is sent again" with scenarios {
+  with_server(() => {
+    _ = send("a", "next\nnext\n" + got(63, 2, 40))
+    expect send("a", "got 63 2 80 {"0".repeat(64)}\n") == "damaged 63 2 40\n"
+    expect_piece("a", 63, 2, 40)
+  })
+}
+
+test "a client that hasn't reported its pieces is told to wait" with scenarios {
+  with_server(() => {
+    _ = send("a", "next\n".repeat(18 * 4))
+    expect send("a", "next\n") == "wait\n"
+  })
+}
+
+test "a recording that has changed or gone isn't sent" with scenarios {
+  with_server(() => {
+    write_file("piano/63-2.wav", wav_file(60, 1))
+    expect_piece("a", 63, 2, 0)  // The two files have the same header.
+    expect_refusal("a", "next\n", "unreadable")
+
+    remove_file("piano/63-2.wav")
+    expect_refusal("b", "next\n", "unreadable")
+  })
+}
+
 test "a bad line closes the connection" with scenarios {
   with_server(() => {
     expect_refusal("a", "sing\nhello\n", "bad_command")
     expect_refusal("b", "x".repeat(300), "too_long")
+    expect_refusal("c", "got 60 1 40 abcd\n", "bad_command")
+    expect_refusal("d", got(59, 1, 40), "no_such_note")
+    expect_refusal("e", got(60, 4, 40), "no_such_note")
+    expect_refusal("f", got(60, 1, 41), "no_such_piece")
+    expect_refusal("g", got(60, 1, 0), "no_such_piece")
   })
 }
 

@@ -1,22 +1,42 @@
 // The lines that clients and the server send.
+import codec
 import ./keyboard { Keyboard, Note }
 import ./library { Library }
+import ./recording { Digest, Piece }
+import ./stand_ins { StandIns }
 
 pub const max_line_size = 256
 
-pub type Command = | hello
+pub type Command = hello | next | got(note: Note, size: Size, digest: Digest)
 
 pub table Refusal | message: Str {
   bad_command     | "that isn't a command"
   too_long        | "that line is too long"
+  no_such_note    | "the piano doesn't have that key and strength"
+  no_such_piece   | "no piece of that recording ends there"
+  unreadable      | "the server can't read a recording"
   full            | "the server is full"
 }
 
 pub fn parse_command(line: [u8]) -> Command? {
   match (try line.utf8()).words().list() {
     ["hello"] => :hello
+    ["next"] => :next
+    ["got", key, strength, size, digest] => :got(
+      try Note.parse(key, strength),
+      try Size.of(try size.parse_digits(10)),
+      try parse_digest(digest),
+    )
     else => none
   }
+}
+
+fn parse_digest(hex: Str) -> Digest? {
+  bytes = try codec.from_hex(hex)
+  var digest: Digest = [0; 32]
+  if bytes.size != digest.size { return none }
+  for i, byte in bytes { digest[i] = byte }
+  digest
 }
 
 pub fn refusal_line(refusal: Refusal) -> Text { "error {refusal.name} {refusal.message}\n" }
@@ -31,4 +51,22 @@ pub fn catalog(library: Library) -> Text {
   }
 
   lines + "ok\n"
+}
+
+pub fn piece_message(note: Note, piece: Piece, bytes: [u8]) -> List<u8> {
+  concat(["piece {words(note)} {piece.offset} {piece.size}\n", bytes])
+}
+
+pub fn damaged_line(note: Note, verified_size: Int) -> Text {
+  "damaged {words(note)} {verified_size}\n"
+}
+
+pub fn map_lines(map: StandIns, notes: [Note]) -> Text {
+  var lines = ""
+  for note in notes {
+    source = map.sources.get(note) else panic("only notes that sound are announced")
+    lines.add("map {words(note)} {words(source)}\n")
+  }
+
+  lines
 }

@@ -12,6 +12,7 @@ pub data Piece {
 }
 
 pub fn Piece.end(self) -> Int { @offset + @size }
+pub fn Piece.matches(self, bytes: [u8]) -> Bool { crc.crc32(0, bytes) == @crc }
 
 // The beginning is the first `beginning_pieces` pieces, and the tail is the rest.
 pub data Recording { pieces: List<Piece>, beginning_pieces: Size }
@@ -22,6 +23,12 @@ pub fn Recording.bytes_in(self, count: Size) -> Int {
   require count <= @pieces.size
 
   if count == 0 { 0 } else { @pieces[count - 1].end() }
+}
+
+// Returns how many pieces make up the first `size` bytes, or none if no piece ends there.
+pub fn Recording.pieces_in(self, size: Size) -> Size? {
+  count = @pieces.partition_point(piece => piece.end() <= size)
+  if count > 0 and @bytes_in(count) == size { count } else { none }
 }
 
 pub fn Recording.size(self) -> Int { @bytes_in(@pieces.size) }

@@ -2,24 +2,52 @@
 import net
 import tasks
 import server/listener
+import ./keyboard { Semitones }
 import ./library { Library }
 import ./protocol { Refusal }
+import ./session { Session }
 
-pub const options: listener.Options = listener.Options {
-  shutdown_timeout: 4s,
-  limits: tasks.Limits { cpu: :per_slice(10s), memory: 32 << 20 },
+// What every connection is served from. It never changes.
+pub data Piano { folder: Path, library: Library, max_shift: Semitones }
+
+const memory_per_note = 256
+
+pub fn options(piano: Piano) -> listener.Options {
+  memory =
+    (64 << 10) + 2 * piano.library.piece_size + memory_per_note * piano.library.recordings.size
+  listener.Options {
+    shutdown_timeout: 4s,
+    memory_per_connection: memory,
+    limits: tasks.Limits { cpu: :per_slice(10s), memory: 32 << 20 },
+  }
 }
 
-pub fn handle_connection(edit connection: listener.Connection, library: Library) {
+pub fn handle_connection(edit connection: listener.Connection, piano: Piano) {
+  var session = Session(piano.library, piano.max_shift)
   loop {
     connection.mark_idle()  // A shutdown doesn't wait for a connection that is between requests.
     line = connection.read_line(protocol.max_line_size)
 
-    // A bad line closes the connection, since the client may be speaking some other protocol.
-    command =
-      protocol.parse_command(line) else return connection.send(protocol.refusal_line(:bad_command))
-    match command {
-      :hello => connection.send(protocol.catalog(library))
+    // A refusal closes the connection, since the client may be speaking some other protocol.
+    reply = reply_to(line, edit session, piano) catch refusal {
+      return connection.send(protocol.refusal_line(refusal))
+    }
+
+    connection.send(reply)
+  }
+}
+
+fn reply_to(line: [u8], edit session: Session, piano: Piano) -> List<u8> fails Refusal {
+  match session.answer(protocol.parse_command(line) else fail :bad_command) {
+    :catalog => protocol.catalog(piano.library).into_bytes()
+    :lines(text) => copy text.bytes
+    :piece(note, piece) => {
+      bytes = library.read_piece(piano.folder, note, piece) catch e {
+        Log.line("can't send a piece: {e}")
+        fail :unreadable
+      }
+
+      protocol.piece_message(note, piece, bytes)
     }
   }
 }

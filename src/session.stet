@@ -1,0 +1,37 @@
+// Works out the reply to each of one client's commands, without touching the network or the disk.
+import ./download { Download }
+import ./keyboard { Note, Semitones }
+import ./library { Library }
+import ./protocol { Command, Refusal }
+import ./recording { Digest, Piece }
+import ./schedule
+
+pub type Session { download: Download }
+
+pub type Reply = catalog | lines(Text) | piece(Note, Piece)
+
+pub fn Session.new(library: Library, max_shift: Semitones) -> Session {
+  Session { download: Download(library, max_shift) }
+}
+
+pub fn Session.answer(edit self, command: Command) -> Reply fails Refusal {
+  match command {
+    :hello => :catalog
+    :next => @next_piece()
+    :got(note, size, digest) => :lines(@check_arrival(note, size, digest))
+  }
+}
+
+fn Session.next_piece(edit self) -> Reply {
+  if schedule.pick(@download) is some(note) { return :piece(note, @download.take_piece(note)) }
+  :lines(if @download.is_complete() { "complete\n" } else { "wait\n" })
+}
+
+fn Session.check_arrival(edit self, note: Note, size: Size, digest: Digest) -> Text fails Refusal {
+  if not @download.map.keyboard.has(note) { fail :no_such_note }
+  count = @download.progress_of(note).recording.pieces_in(size) else fail :no_such_piece
+  match @download.verify(note, count, digest) {
+    :intact(moved) => protocol.map_lines(@download.map, moved) + "ok\n"
+    :damaged => protocol.damaged_line(note, @download.progress_of(note).verified_size())
+  }
+}
