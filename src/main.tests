@@ -101,6 +101,15 @@ test "one verified beginning makes this whole keyboard playable" with scenarios 
   })
 }
 
+test "a played note steers only its own musician's download" with scenarios {
+  with_server(() => {
+    for connection in ["a", "b"] { _ = send(connection, "next\nnext\n") }
+    expect send("a", "play 65 3\n") == "ok\n"
+    expect_piece("a", 65, 3, 0)
+    expect_piece("b", 60, 2, 0)
+  })
+}
+
 test "a damaged piece stays out of the map, and is sent again" with scenarios {
   with_server(() => {
     _ = send("a", "next\nnext\n" + got(63, 2, 40))
@@ -136,6 +145,8 @@ test "a bad line closes the connection" with scenarios {
     expect_refusal("e", got(60, 4, 40), "no_such_note")
     expect_refusal("f", got(60, 1, 41), "no_such_piece")
     expect_refusal("g", got(60, 1, 0), "no_such_piece")
+    expect_refusal("h", "play 66 1\n", "no_such_note")
+    expect_refusal("i", "play 60 99999999999999999999\n", "bad_command")
   })
 }
 

@@ -7,7 +7,7 @@ import ./stand_ins { StandIns }
 
 pub const max_line_size = 256
 
-pub type Command = hello | next | got(note: Note, size: Size, digest: Digest)
+pub type Command = hello | next | play(Note) | got(note: Note, size: Size, digest: Digest)
 
 pub table Refusal | message: Str {
   bad_command     | "that isn't a command"
@@ -22,6 +22,7 @@ pub fn parse_command(line: [u8]) -> Command? {
   match (try line.utf8()).words().list() {
     ["hello"] => :hello
     ["next"] => :next
+    ["play", key, strength] => :play(try Note.parse(key, strength))
     ["got", key, strength, size, digest] => :got(
       try Note.parse(key, strength),
       try Size.of(try size.parse_digits(10)),

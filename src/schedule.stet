@@ -1,24 +1,32 @@
 // Decides which recording's next piece a client gets.
 import ./download { Download, Progress }
+import ./interests { Interest, Interests, Level }
 import ./keyboard { Keyboard, Note }
 import ./spread { Spread }
 
 const middle_c = 60
 
 // The most urgent comes first.
-type Stage = spread_beginning | other_beginning | other_tail
+type Stage =
+  | spread_beginning
+  | played_beginning
+  | near_beginning
+  | played_tail
+  | other_beginning
+  | other_tail
 
 // These compare field by field, and the least is sent first.
 data Priority {
   stage: Int,
   depth: Int,  // Tails grow evenly, and strengths are filled in from coarse to fine.
+  age: Int,    // This is less for a note that was played later.
   from_middle_c: Int,
 }
 
 Priority is Ordered
 
 // Returns none once every piece has been sent.
-pub fn pick(download: Download) -> Note? {
+pub fn pick(download: Download, interests: Interests) -> Note? {
   claim (result is none) == every _, progress in download.progress { progress.is_all_sent() }
   claim if result is some(note) {
     download.progress.get(note) is some(progress) and not progress.is_all_sent()
@@ -45,7 +53,7 @@ pub fn pick(download: Download) -> Note? {
     }
 
     if progress.is_all_sent() { continue }
-    priority = priority_of(note, progress, spread)
+    priority = priority_of(note, progress, spread, interests.get(note))
     if best is some((_, least)) and least <= priority { continue }
     best = (note, priority)
   }
@@ -59,19 +67,29 @@ spec fn lacks_spread_beginning(download: Download, note: Note) -> Bool {
     and progress.sent < progress.recording.beginning_pieces
 }
 
-fn priority_of(note: Note, progress: Progress, spread: Spread) -> Priority {
-  is_tail = progress.is_beginning_sent()
+fn priority_of(note: Note, progress: Progress, spread: Spread, interest: Interest) -> Priority {
+  stage = stage_of(progress.is_beginning_sent(), spread.has(note), interest.level)
+  depth = match stage {
+    :spread_beginning | :played_beginning | :near_beginning => 0
+    :other_beginning => halvings_to_reach(note, spread.keyboard)
+    :played_tail | :other_tail => progress.sent
+  }
+
   Priority {
-    stage: Int(stage_of(is_tail, spread.has(note))),
-    depth: if is_tail { progress.sent } else { halvings_to_reach(note, spread.keyboard) },
+    stage: Int(stage),
+    depth,
+    age: -interest.turn,
     from_middle_c: (note.key - middle_c).abs(),
   }
 }
 
-table stage_of(is_tail: Bool, is_in_spread: Bool) -> Stage {
-  false | true  => :spread_beginning
-  false | false => :other_beginning
-  true  | _     => :other_tail
+table stage_of(is_tail: Bool, is_in_spread: Bool, level: Level) -> Stage {
+  false | true  | _                   => :spread_beginning
+  false | false | :played             => :played_beginning
+  false | false | :near               => :near_beginning
+  false | false | :untouched          => :other_beginning
+  true  | _     | :played             => :played_tail
+  true  | _     | :near or :untouched => :other_tail
 }
 
 // Returns 0 for the middle strength, 1 for the middle of each half, and so on.

@@ -1,12 +1,14 @@
 // Works out the reply to each of one client's commands, without touching the network or the disk.
 import ./download { Download }
+import ./interests { Interests }
 import ./keyboard { Note, Semitones }
 import ./library { Library }
 import ./protocol { Command, Refusal }
 import ./recording { Digest, Piece }
 import ./schedule
+import ./spread { Spread }
 
-pub type Session { download: Download }
+pub type Session { download: Download, interests: Interests = Interests() }
 
 pub type Reply = catalog | lines(Text) | piece(Note, Piece)
 
@@ -18,13 +20,23 @@ pub fn Session.answer(edit self, command: Command) -> Reply fails Refusal {
   match command {
     :hello => :catalog
     :next => @next_piece()
+    :play(note) => :lines(@play(note))
     :got(note, size, digest) => :lines(@check_arrival(note, size, digest))
   }
 }
 
 fn Session.next_piece(edit self) -> Reply {
-  if schedule.pick(@download) is some(note) { return :piece(note, @download.take_piece(note)) }
+  if schedule.pick(@download, @interests) is some(note) {
+    return :piece(note, @download.take_piece(note))
+  }
+
   :lines(if @download.is_complete() { "complete\n" } else { "wait\n" })
+}
+
+fn Session.play(edit self, note: Note) -> Text fails Refusal {
+  if not @download.map.keyboard.has(note) { fail :no_such_note }
+  @interests.play(note, Spread.of(@download.map))
+  "ok\n"
 }
 
 fn Session.check_arrival(edit self, note: Note, size: Size, digest: Digest) -> Text fails Refusal {
