@@ -1,7 +1,9 @@
 // These tests run the real main on a simulated network, disk and clock.
 import codec
 import sha256
-import server/scenarios { checkpoint, remove_file, send_sigterm, start, write_bytes, write_file }
+import server/scenarios {
+  checkpoint, kill, remove_file, send_sigterm, start, write_bytes, write_file,
+}
 import ./samples { wav_file }
 
 // Each recording has four pieces, and the first two are its beginning.
@@ -38,6 +40,8 @@ fn send(connection: Str, text: Str) -> Text {
 fn got(key: Int, strength: Int, size: Int) -> Text {
   "got {key} {strength} {size} {codec.hex(sha256.sha256(wav_file(key, strength)[..size]))}\n"
 }
+
+fn begin(connection: Str) { expect send(connection, "start\n") == "ok\n" }
 
 fn expect_piece(connection: Str, key: Int, strength: Int, offset: Int) {
   bytes = copy wav_file(key, strength)[offset..].first_items(40)
@@ -92,18 +96,21 @@ test "a piano with a broken recording is refused" with scenarios {
 
 test "one verified beginning makes this whole keyboard playable" with scenarios {
   with_server(() => {
+    begin("a")
     expect_piece("a", 63, 2, 0)
     expect_piece("a", 63, 2, 40)
     expect send("a", got(63, 2, 40)) == "ok\n"
 
     map = List.filled_by(18, i => "map {60 + i / 3} {1 + i % 3} 63 2\n").join("")
-    expect send("a", got(63, 2, 80)) == map + "ok\n"
+    expect send("a", got(63, 2, 80)) == map + "playable\nok\n"
+    expect send("a", got(63, 1, 80))
+      == List.filled_by(6, i => "map {60 + i} 1 63 1\n").join("") + "ok\n"
   })
 }
 
 test "a played note steers only its own musician's download" with scenarios {
   with_server(() => {
-    for connection in ["a", "b"] { _ = send(connection, "next\nnext\n") }
+    for connection in ["a", "b"] { _ = send(connection, "start\nnext\nnext\n") }
     expect send("a", "play 65 3\n") == "ok\n"
     expect_piece("a", 65, 3, 0)
     expect_piece("b", 60, 2, 0)
@@ -112,7 +119,7 @@ test "a played note steers only its own musician's download" with scenarios {
 
 test "a damaged piece stays out of the map, and is sent again" with scenarios {
   with_server(() => {
-    _ = send("a", "next\nnext\n" + got(63, 2, 40))
+    _ = send("a", "start\nnext\nnext\n" + got(63, 2, 40))
     expect send("a", "got 63 2 80 {"0".repeat(64)}\n") == "damaged 63 2 40\n"
     expect_piece("a", 63, 2, 40)
   })
@@ -120,13 +127,29 @@ test "a damaged piece stays out of the map, and is sent again" with scenarios {
 
 test "a client that hasn't reported its pieces is told to wait" with scenarios {
   with_server(() => {
+    begin("a")
     _ = send("a", "next\n".repeat(18 * 4))
     expect send("a", "next\n") == "wait\n"
   })
 }
 
+test "a client resumes after a restart, and is sent no map that's worse than it had"
+    with scenarios {
+  with_server(() => {
+    before = send("a", got(63, 2, 144) + got(60, 1, 80) + "start\n")
+    expect before.starts_with("ok\nok\nmap 60 1 60 1\n") and before.count("map") == 18
+
+    kill()
+    start([])
+    expect send("b", got(60, 1, 80) + got(63, 2, 144) + "start\n") == before
+    expect send("b", got(60, 2, 40)) == "ok\n"
+    expect_piece("b", 60, 2, 40)
+  })
+}
+
 test "a recording that has changed or gone isn't sent" with scenarios {
   with_server(() => {
+    for connection in ["a", "b"] { begin(connection) }
     write_file("piano/63-2.wav", wav_file(60, 1))
     expect_piece("a", 63, 2, 0)  // The two files have the same header.
     expect_refusal("a", "next\n", "unreadable")
@@ -146,7 +169,8 @@ test "a bad line closes the connection" with scenarios {
     expect_refusal("f", got(60, 1, 41), "no_such_piece")
     expect_refusal("g", got(60, 1, 0), "no_such_piece")
     expect_refusal("h", "play 66 1\n", "no_such_note")
-    expect_refusal("i", "play 60 99999999999999999999\n", "bad_command")
+    expect_refusal("i", "next\n", "not_started")
+    expect_refusal("j", "play 60 99999999999999999999\n", "bad_command")
   })
 }
 

@@ -7,11 +7,12 @@ import ./stand_ins { StandIns }
 
 pub const max_line_size = 256
 
-pub type Command = hello | next | play(Note) | got(note: Note, size: Size, digest: Digest)
+pub type Command = hello | start | next | play(Note) | got(note: Note, size: Size, digest: Digest)
 
 pub table Refusal | message: Str {
   bad_command     | "that isn't a command"
   too_long        | "that line is too long"
+  not_started     | "send start before next"
   no_such_note    | "the piano doesn't have that key and strength"
   no_such_piece   | "no piece of that recording ends there"
   unreadable      | "the server can't read a recording"
@@ -21,6 +22,7 @@ pub table Refusal | message: Str {
 pub fn parse_command(line: [u8]) -> Command? {
   match (try line.utf8()).words().list() {
     ["hello"] => :hello
+    ["start"] => :start
     ["next"] => :next
     ["play", key, strength] => :play(try Note.parse(key, strength))
     ["got", key, strength, size, digest] => :got(
@@ -62,6 +64,7 @@ pub fn damaged_line(note: Note, verified_size: Int) -> Text {
   "damaged {words(note)} {verified_size}\n"
 }
 
+// Says what each of the notes now plays.
 pub fn map_lines(map: StandIns, notes: [Note]) -> Text {
   var lines = ""
   for note in notes {

@@ -8,7 +8,15 @@ import ./recording { Digest, Piece }
 import ./schedule
 import ./spread { Spread }
 
-pub type Session { download: Download, interests: Interests = Interests() }
+pub type Session {
+  download: Download,
+  interests: Interests = Interests(),
+  phase: Phase = :resuming,
+}
+
+// While it's resuming, a client reports what it already has. The map is held back until it's done,
+// since a map that's half rebuilt would be worse than the one that the client is playing from.
+type Phase = resuming | partly_playable | playable
 
 pub type Reply = catalog | lines(Text) | piece(Note, Piece)
 
@@ -19,13 +27,22 @@ pub fn Session.new(library: Library, max_shift: Semitones) -> Session {
 pub fn Session.answer(edit self, command: Command) -> Reply fails Refusal {
   match command {
     :hello => :catalog
+    :start => :lines(@start())
     :next => @next_piece()
     :play(note) => :lines(@play(note))
     :got(note, size, digest) => :lines(@check_arrival(note, size, digest))
   }
 }
 
-fn Session.next_piece(edit self) -> Reply {
+fn Session.start(edit self) -> Text {
+  if @phase is :resuming { @phase = :partly_playable }
+  map = @download.map
+  sounding = map.keyboard.notes().filter(note => map.sources.has(note))
+  @announce(sounding)
+}
+
+fn Session.next_piece(edit self) -> Reply fails Refusal {
+  if @phase is :resuming { fail :not_started }
   if schedule.pick(@download, @interests) is some(note) {
     return :piece(note, @download.take_piece(note))
   }
@@ -43,7 +60,18 @@ fn Session.check_arrival(edit self, note: Note, size: Size, digest: Digest) -> T
   if not @download.map.keyboard.has(note) { fail :no_such_note }
   count = @download.progress_of(note).recording.pieces_in(size) else fail :no_such_piece
   match @download.verify(note, count, digest) {
-    :intact(moved) => protocol.map_lines(@download.map, moved) + "ok\n"
+    :intact(moved) => @announce(moved)
     :damaged => protocol.damaged_line(note, @download.progress_of(note).verified_size())
   }
+}
+
+fn Session.announce(edit self, notes: [Note]) -> Text {
+  if @phase is :resuming or notes.is_empty() { return "ok\n" }
+  var lines = protocol.map_lines(@download.map, notes)
+  if @phase is :partly_playable and @download.map.covers_keyboard() {
+    @phase = :playable
+    lines.add("playable\n")
+  }
+
+  lines + "ok\n"
 }
