@@ -1,9 +1,11 @@
 // These tests run the real main on a simulated network, disk and clock.
 import codec
 import sha256
+import tasks
 import server/scenarios {
-  checkpoint, kill, remove_file, send_sigterm, start, write_bytes, write_file,
+  checkpoint, kill, remove_file, send_sigterm, start, write_bytes, write_bytes_until, write_file,
 }
+import ./player { Player }
 import ./samples { wav_file }
 
 // Each recording has four pieces, and the first two are its beginning.
@@ -156,6 +158,38 @@ test "a recording that has changed or gone isn't sent" with scenarios {
 
     remove_file("piano/63-2.wav")
     expect_refusal("b", "next\n", "unreadable")
+  })
+}
+
+// Waits for the replies to all of the lines, which a simulation may delay. The catalog marks their
+// end.
+fn exchange(connection: Str, lines: Str, catalog: Str) -> List<u8> {
+  reply =
+    write_bytes_until(connection, lines + "hello\n", 1m, reply => reply.bytes().ends_with(catalog))
+  bytes = reply.bytes()
+  expect bytes.ends_with(catalog)
+  bytes[..bytes.size - catalog.size]
+}
+
+// The piano's 72 pieces take four rounds. That leaves one for damage, and one to hear `complete`.
+fn download(connection: Str, edit player: Player, catalog: Str) {
+  player.receive(exchange(connection, "start\n", catalog))
+  for round in 0..6 {
+    lines = player.take_reports() + "play {60 + round} 1\n" + "next\n".repeat(20)
+    player.receive(exchange(connection, lines, catalog))
+  }
+}
+
+test "clients that download at once each get the whole piano" with scenarios {
+  with_server(() => {
+    catalog = send("a", "hello\n")
+    players = simulate(only: [], () => tasks.map_index(3, i => {
+      var player = Player { max_shift: 3, damages_next_piece: i == 1 }
+      download("client-{i}", edit player, catalog)
+      player
+    }))
+
+    for player in players { player.expect_whole_piano(18) }
   })
 }
 

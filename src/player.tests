@@ -1,0 +1,87 @@
+// A client for the tests, which knows only the protocol and the files in ./samples. It checks
+// SPEC.md's rules against each line that it's sent.
+import codec
+import sha256
+import ./samples { wav_file }
+
+// A note is a key and a strength.
+pub data Player {
+  max_shift: Int,
+  files: Map<(Int, Int), List<u8>> = Map(),
+  map: Map<(Int, Int), (Int, Int)> = Map(),
+  reports: Deque<Text> = Deque(),  // The `got` lines that it has yet to send.
+  damages_next_piece: Bool = false,
+  is_complete: Bool = false,
+}
+
+const beginning_size = 80
+
+pub fn Player.receive(edit self, bytes: [u8]) {
+  var rest = bytes
+  while rest.cut('\n') is (line, some(after)) {
+    rest = after
+    text = line.utf8_lossy()
+    numbers = text.words().filter_map(word => word.to_int())
+    match (text.cut(' ').0, numbers[..]) {
+      ("piece", [key, strength, offset, size]) => {
+        @store((key, strength), offset, rest[..size])
+        rest = rest[size..]
+      }
+      ("map", [key, strength, from_key, from_strength]) =>
+        @remap((key, strength), (from_key, from_strength))
+      ("complete", []) => @is_complete = true
+      ("ok" | "wait" | "playable" | "damaged", _) => {}
+      else => panic("the server sent an unexpected line")
+    }
+  }
+}
+
+fn Player.store(edit self, note: (Int, Int), offset: Int, bytes: [u8]) {
+  // A piece never overwrites a beginning that's in use.
+  expect offset >= beginning_size or not @map.values().has(note)
+
+  edit file = @files.get_or_insert(note, [])
+  expect offset <= file.size
+  file.truncate(offset)
+  file.extend(bytes)
+  if replace(edit @damages_next_piece, false) { file[offset] ^= 1 }
+  @reports.push_back(report(note, file))
+}
+
+fn report(note: (Int, Int), file: [u8]) -> Text {
+  "got {note.0} {note.1} {file.size} {codec.hex(sha256.sha256(file))}\n"
+}
+
+fn Player.remap(edit self, note: (Int, Int), source: (Int, Int)) {
+  expect @files.get(source) is some(file)
+    and file.starts_with(wav_file(source.0, source.1)[..beginning_size])
+  expect distance(note, source).0 <= @max_shift
+  if @map.get(note) is some(was) { expect distance(note, source) <= distance(note, was) }
+  @map[note] = source
+}
+
+fn distance(a: (Int, Int), b: (Int, Int)) -> (Int, Int) { ((a.0 - b.0).abs(), (a.1 - b.1).abs()) }
+
+// Returns the first lines of a new connection. Each beginning is reported by itself too, so that
+// damage in its tail doesn't cost it its place in the map.
+pub fn Player.resume(edit self) -> Text {
+  @reports = Deque()
+  @files
+      .map((note, file) => report(note, file.first_items(beginning_size)) + report(note, file))
+      .join("")
+    + "start\n"
+}
+
+pub fn Player.take_reports(edit self) -> Text {
+  var lines = ""
+  while @reports.pop_front() is some(line) { lines.add(line) }
+  lines
+}
+
+pub fn Player.expect_whole_piano(self, notes: Int) {
+  expect @is_complete and @map.size == notes
+  for note, source in @map {
+    expect source == note
+    expect @files.get(note) == wav_file(note.0, note.1)
+  }
+}
