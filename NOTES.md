@@ -16,3 +16,13 @@
 4. When the download is complete, every key and strength plays its own recording.
 5. I can play the whole keyboard early: nothing is sent ahead of the beginnings that cover it.
 6. Whatever I play, and whatever is damaged on the way, no piece is left out.
+
+## Other rules
+- Between equally good stand-ins, the higher key wins, and then the softer strength.
+- Between equally urgent pieces, the later played goes first, and then the nearer to middle C.
+- The server doesn't start if a key between the lowest and the highest lacks a strength, or if a
+  .wav file is misnamed, cut short or has no sound. It ignores hidden files and other kinds of file.
+- If a recording changes or goes while the server runs, each client that reaches an affected piece
+  gets `error unreadable`, until the file is put back or the server is restarted.
+- The server remembers nothing of a client after its connection ends, not even what was played.
+- A client that's silent for a minute is disconnected, and can resume.
