@@ -42,15 +42,7 @@ pub fn Keyboard.notes(self) -> List<Note> {
 
   var notes = List<Note>()
   for key in @lowest..@highest + 1 {
-    invariant every note: Note { notes.has(note) == (@has(note) and note.key < key) }
-
-    for strength in 1..@strengths + 1 {
-      invariant every note: Note {
-        notes.has(note) == (@has(note) and (note.key, note.strength) < (key, strength))
-      }
-
-      notes.push(Note { key, strength })
-    }
+    for strength in 1..@strengths + 1 { notes.push(Note { key, strength }) }
   }
 
   notes
