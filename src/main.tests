@@ -6,7 +6,7 @@ import server/scenarios {
   checkpoint, kill, remove_file, send_sigterm, start, write_bytes, write_bytes_until, write_file,
 }
 import ./player { Player }
-import ./samples { wav_file }
+import ./samples { chunk, format_chunk, wav_file, wav_of }
 
 // Each recording has four pieces, and the first two are its beginning.
 const arguments: [Str] = [
@@ -38,9 +38,13 @@ fn send(connection: Str, text: Str) -> Text {
   write_bytes(connection, text, 1s).bytes().utf8_lossy()
 }
 
+fn report(key: Int, strength: Int, held: [u8]) -> Text {
+  "got {key} {strength} {held.size} {codec.hex(sha256.sha256(held))}\n"
+}
+
 // The report of a client that has the first `size` bytes of a recording intact.
 fn got(key: Int, strength: Int, size: Int) -> Text {
-  "got {key} {strength} {size} {codec.hex(sha256.sha256(wav_file(key, strength)[..size]))}\n"
+  report(key, strength, wav_file(key, strength)[..size])
 }
 
 fn begin(connection: Str) { expect send(connection, "start\n") == "ok\n" }
@@ -93,6 +97,52 @@ test "a piano with a broken recording is refused" with scenarios {
   with_piano(() => {
     write_file("piano/61-1.wav", wav_file(61, 1)[..100])
     expect_no_start("is cut short")
+  })
+}
+
+test "a folder with no recordings is refused" with scenarios {
+  scenarios.run(main, autostart: false, files: [("piano/LICENSE.txt", "")], () => {
+    expect_no_start("has no recordings")
+  })
+}
+
+test "a stand-in reaches as far as the operator allows, and no further" with scenarios {
+  max_shift = each(0, 1, 2, 3, 4)
+  with_piano(() => {
+    start(arguments.map(argument => copy argument) + ["--max-shift={max_shift}"])
+    reached = List.filled_by(3 * (max_shift + 1), i => "map {60 + i / 3} {1 + i % 3} 60 1\n")
+    expect send("a", got(60, 1, 80) + "start\n") == "ok\n" + reached.join("") + "ok\n"
+    expect_piece("a", 60 + max_shift, 2, 0)
+  })
+}
+
+test "by default, a beginning is half a second, in pieces of 64 KiB" with scenarios {
+  // With its 44 bytes of header, half a second just fills one piece of the first file.
+  sound = chunk("data", "x".repeat(140_000))
+  files: List<(Str, [u8])> = [
+    ("piano/60-1.wav", wav_of(format_chunk(2 * (65_536 - 44)) + sound)),
+    ("piano/61-1.wav", wav_of(format_chunk(2 * (65_536 - 43)) + sound)),
+  ]
+  scenarios.run(main, settings: arguments[..4], files: files, () => {
+    expect send("a", "hello\n")
+      == "piano 60 61 1 65536\nrecording 60 1 140044 65536\nrecording 61 1 140044 131072\nok\n"
+  })
+}
+
+test "a recording is sent whole, with the chunks that follow its sound" with scenarios {
+  loop_points = chunk("smpl", "0123456789".repeat(6))
+  file = wav_of(format_chunk(100) + chunk("data", "la".repeat(50)) + loop_points)
+  scenarios.run(main, settings: arguments, files: [("piano/60-1.wav", file)], () => {
+    expect send("a", "hello\n") == "piano 60 60 1 40\nrecording 60 1 212 80\nok\n"
+    begin("a")
+    for offset in 0..file.size by 40 {
+      bytes = file[offset..].first_items(40)
+      expect write_bytes("a", "next\n", 1s).bytes()
+        == concat(["piece 60 1 {offset} {bytes.size}\n", bytes])
+    }
+
+    expect send("a", report(60, 1, file[..200]) + "next\n").ends_with("ok\nwait\n")
+    expect send("a", report(60, 1, file) + "next\n") == "ok\ncomplete\n"
   })
 }
 
@@ -149,7 +199,7 @@ test "a client resumes after a restart, and is sent no map that's worse than it 
   })
 }
 
-test "a recording that has changed or gone isn't sent" with scenarios {
+test "a recording that has changed or gone isn't sent until it's put back" with scenarios {
   with_server(() => {
     for connection in ["a", "b"] { begin(connection) }
     write_file("piano/63-2.wav", wav_file(60, 1))
@@ -158,6 +208,10 @@ test "a recording that has changed or gone isn't sent" with scenarios {
 
     remove_file("piano/63-2.wav")
     expect_refusal("b", "next\n", "unreadable")
+
+    write_file("piano/63-2.wav", wav_file(63, 2))
+    expect send("c", got(63, 2, 40) + "start\n") == "ok\nok\n"
+    expect_piece("c", 63, 2, 40)
   })
 }
 
@@ -205,6 +259,25 @@ test "a bad line closes the connection" with scenarios {
     expect_refusal("h", "play 66 1\n", "no_such_note")
     expect_refusal("i", "next\n", "not_started")
     expect_refusal("j", "play 60 99999999999999999999\n", "bad_command")
+  })
+}
+
+test "a client that's silent for a minute is disconnected, and forgotten" with scenarios {
+  with_server(() => {
+    _ = send("a", got(63, 2, 80) + "start\nplay 65 3\n")
+    expect not write_bytes("a", "", 58s).is_closed()
+    goodbye = write_bytes("a", "", 4s)
+    expect goodbye.is_closed() and goodbye.bytes().is_empty()
+
+    begin("a")
+    _ = send("a", "next\nnext\n")
+    expect_piece("a", 60, 2, 0)
+  })
+}
+
+test "a second server on the same port gives up" with scenarios {
+  with_server(() => {
+    expect scenarios.run_command(arguments.join(" ")).exit_code == 1
   })
 }
 
