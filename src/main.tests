@@ -238,12 +238,12 @@ test "clients that download at once each get the whole piano" with scenarios {
   with_server(() => {
     catalog = send("a", "hello\n")
     players = simulate(only: [], () => tasks.map_index(3, i => {
-      var player = Player { max_shift: 3, damages_next_piece: i == 1 }
+      var player = Player { notes: 18, max_shift: 3, damages_next_piece: i == 1 }
       download("client-{i}", edit player, catalog)
       player
     }))
 
-    for player in players { player.expect_whole_piano(18) }
+    for player in players { player.expect_whole_piano() }
   })
 }
 

@@ -6,10 +6,13 @@ import ./samples { wav_file }
 
 // A note is a key and a strength.
 pub data Player {
+  notes: Int,  // How many the piano has.
   max_shift: Int,
   files: Map<(Int, Int), List<u8>> = Map(),
   map: Map<(Int, Int), (Int, Int)> = Map(),
-  reports: Deque<Text> = Deque(),  // The `got` lines that it has yet to send.
+  announced: Set<(Int, Int)> = Set(),  // The notes that have had a line since the last `start`.
+  has_heard_playable: Bool = false,    // On this connection.
+  reports: Deque<Text> = Deque(),      // The `got` lines that it has yet to send.
   damages_next_piece: Bool = false,
   is_complete: Bool = false,
 }
@@ -29,8 +32,16 @@ pub fn Player.receive(edit self, bytes: [u8]) {
       }
       ("map", [key, strength, from_key, from_strength]) =>
         @remap((key, strength), (from_key, from_strength))
-      ("complete", []) => @is_complete = true
-      ("ok" | "wait" | "playable" | "damaged", _) => {}
+      ("playable", []) => {
+        expect not @has_heard_playable and @announced.size == @notes
+        @has_heard_playable = true
+      }
+      ("ok", []) => expect @has_heard_playable == (@announced.size == @notes)
+      ("complete", []) => {
+        @is_complete = true
+        @expect_whole_piano()
+      }
+      ("wait", []) | ("damaged", [_, _, _]) => {}
       else => panic("the server sent an unexpected line")
     }
   }
@@ -58,6 +69,7 @@ fn Player.remap(edit self, note: (Int, Int), source: (Int, Int)) {
   expect distance(note, source).0 <= @max_shift
   if @map.get(note) is some(was) { expect distance(note, source) <= distance(note, was) }
   @map[note] = source
+  @announced.add(note)
 }
 
 fn distance(a: (Int, Int), b: (Int, Int)) -> (Int, Int) { ((a.0 - b.0).abs(), (a.1 - b.1).abs()) }
@@ -66,6 +78,8 @@ fn distance(a: (Int, Int), b: (Int, Int)) -> (Int, Int) { ((a.0 - b.0).abs(), (a
 // damage in its tail doesn't cost it its place in the map.
 pub fn Player.resume(edit self) -> Text {
   @reports = Deque()
+  @announced.clear()
+  @has_heard_playable = false
   @files
       .map((note, file) => report(note, file.first_items(beginning_size)) + report(note, file))
       .join("")
@@ -78,8 +92,8 @@ pub fn Player.take_reports(edit self) -> Text {
   lines
 }
 
-pub fn Player.expect_whole_piano(self, notes: Int) {
-  expect @is_complete and @map.size == notes
+pub fn Player.expect_whole_piano(self) {
+  expect @is_complete and @map.size == @notes
   for note, source in @map {
     expect source == note
     expect @files.get(note) == wav_file(note.0, note.1)

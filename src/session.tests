@@ -1,22 +1,48 @@
+import sha256
 import ./keyboard { Keyboard }
 import ./player { Player }
 import ./samples
 
 const five_keys = Keyboard { lowest: 60, highest: 64, strengths: 2 }
 
+// What a connection's map should be, worked out from the client's commands alone.
+type Model { has_started: Bool = false, beginnings: Set<(Int, Int)> = Set() }
+
+fn Model.hear(edit self, command: Command) {
+  if command is :start { @has_started = true }
+  if command is :got(note, size, digest) {
+    file = samples.wav_file(note.key, note.strength)
+    if size >= 80 and digest == sha256.sha256(file[..size]) {
+      @beginnings.add((note.key, note.strength))
+    }
+  }
+}
+
+fn Model.source(self, key: Int, strength: Int, max_shift: Int) -> (Int, Int)? {
+  if not @has_started { return none }
+  in_reach = @beginnings.keys().filter(from => (from.0 - key).abs() <= max_shift)
+  in_reach.min_by(from => ((from.0 - key).abs(), (from.1 - strength).abs(), -from.0, from.1))
+}
+
 // A session and its client, with no network between them.
-type Link { library: Library, session: Session, player: Player }
+type Link { library: Library, session: Session, player: Player, model: Model = Model {} }
 
 fn Link.new(max_shift: Semitones) -> Link {
   library = samples.library_of(five_keys)
-  var link = Link { library, session: Session(library, max_shift), player: Player { max_shift } }
+  var link = Link {
+    library,
+    session: Session(library, max_shift),
+    player: Player { notes: 10, max_shift },
+  }
+
   link.send("start\n")
   link
 }
 
 fn Link.send(edit self, lines: Str) {
   for line in lines.lines() {
-    match @session.answer(protocol.parse_command(line) else panic("the player sends commands")) {
+    command = protocol.parse_command(line) else panic("the player sends commands")
+    match @session.answer(command) {
       :catalog => {}
       :lines(text) => @player.receive(text)
       :piece(note, piece) => {
@@ -24,11 +50,24 @@ fn Link.send(edit self, lines: Str) {
         @player.receive(protocol.piece_message(note, piece, file[piece.offset..piece.end()]))
       }
     }
+
+    @model.hear(command)
+    @expect_map_of_model()
+  }
+}
+
+fn Link.expect_map_of_model(self) {
+  for key in 60..=64 {
+    for strength in 1..=2 {
+      note = (key, strength)
+      source = if @player.announced.has(note) { @player.map.get(note) } else { none }
+      expect source == @model.source(key, strength, @player.max_shift)
+    }
   }
 }
 
 type Few = Int where 0 <= it <= 4
-type Step = ask(Few) | report(Few) | play(Few, Bool) | damage | reconnect
+type Step = ask(Few) | report(Few) | play(Few, Bool) | damage | start_again | reconnect
 
 fn Link.take_step(edit self, step: Step) {
   match step {
@@ -36,8 +75,13 @@ fn Link.take_step(edit self, step: Step) {
     :report(count) => for _ in 0..=count { @send(@player.reports.pop_front() else break) }
     :play(key, is_loud) => @send("play {60 + key} {if is_loud { 2 } else { 1 }}\n")
     :damage => @player.damages_next_piece = true
+    :start_again => {
+      @player.announced.clear()
+      @send("start\n")
+    }
     :reconnect => {
       @session = Session(@library, @player.max_shift)
+      @model = Model {}
       greeting = @player.resume()
       @send(greeting)
     }
@@ -52,7 +96,7 @@ fn Link.expect_to_finish(edit self) {
     @send(reports + "next\n")
   }
 
-  @player.expect_whole_piano(10)
+  @player.expect_whole_piano()
 }
 
 test "the rules hold and the download finishes, whatever happens on the way" (
@@ -74,5 +118,22 @@ test "a damaged tail doesn't make the map worse after a reconnection" {
   for _ in 0..4 { link.take_step(:report(4)) }
   expect link.player.map.all((note, source) => note == source)
   link.take_step(:reconnect)
+  link.expect_to_finish()
+}
+
+test "a client that resumes before the whole keyboard sounds is told its map" {
+  var link = Link(0)
+  steps: List<Step> = [:ask(1), :report(1), :reconnect]
+  for step in steps { link.take_step(step) }
+  expect link.player.announced == Set.of([(60, 1), (60, 2)])
+  expect not link.player.has_heard_playable
+  link.expect_to_finish()
+}
+
+test "a second start repeats the whole map, but not `playable`" {
+  var link = Link(4)
+  steps: List<Step> = [:ask(1), :report(1), :start_again]
+  for step in steps { link.take_step(step) }
+  expect link.player.announced.size == 10 and link.player.has_heard_playable
   link.expect_to_finish()
 }
