@@ -3,11 +3,19 @@ import codec
 import ./keyboard { Keyboard, Note }
 import ./library { Library }
 import ./recording { Digest, Piece }
-import ./stand_ins { StandIns }
 
 pub const max_line_size = 256
 
 pub type Command = hello | start | next | play(Note) | got(note: Note, size: Size, digest: Digest)
+
+// A line of the reply to `start`, `got` or `play`, or to a `next` that brings no piece.
+pub type Line =
+  | map(note: Note, source: Note)
+  | playable
+  | damaged(note: Note, verified_size: Int)
+  | wait
+  | complete
+  | ok
 
 pub table Refusal | message: Str {
   bad_command     | "that isn't a command"
@@ -60,17 +68,19 @@ pub fn piece_message(note: Note, piece: Piece, bytes: [u8]) -> List<u8> {
   concat(["piece {words(note)} {piece.offset} {piece.size}\n", bytes])
 }
 
-pub fn damaged_line(note: Note, verified_size: Int) -> Text {
-  "damaged {words(note)} {verified_size}\n"
+pub fn write_lines(lines: [Line]) -> Text {
+  var text = ""
+  for line in lines { text.add("{spell(line)}\n") }
+  text
 }
 
-// Says what each of the notes now plays.
-pub fn map_lines(map: StandIns, notes: [Note]) -> Text {
-  var lines = ""
-  for note in notes {
-    source = map.sources.get(note) else panic("only notes that sound are announced")
-    lines.add("map {words(note)} {words(source)}\n")
+fn spell(line: Line) -> Text {
+  match line {
+    :map(note, source) => "map {words(note)} {words(source)}"
+    :playable => "playable"
+    :damaged(note, verified_size) => "damaged {words(note)} {verified_size}"
+    :wait => "wait"
+    :complete => "complete"
+    :ok => "ok"
   }
-
-  lines
 }

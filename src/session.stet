@@ -3,10 +3,11 @@ import ./download { Download }
 import ./interests { Interests }
 import ./keyboard { Note, Semitones }
 import ./library { Library }
-import ./protocol { Command, Refusal }
+import ./protocol { Command, Line, Refusal }
 import ./recording { Digest, Piece }
 import ./schedule
 import ./spread { Spread }
+import ./stand_ins { StandIns }
 
 pub type Session {
   download: Download,
@@ -18,7 +19,7 @@ pub type Session {
 // since a map that's half rebuilt would be worse than the one that the client is playing from.
 type Phase = resuming | partly_playable | playable
 
-pub type Reply = catalog | lines(Text) | piece(Note, Piece)
+pub type Reply = catalog | lines(List<Line>) | piece(Note, Piece)
 
 pub fn Session.new(library: Library, max_shift: Semitones) -> Session {
   Session { download: Download(library, max_shift) }
@@ -34,11 +35,11 @@ pub fn Session.answer(edit self, command: Command) -> Reply fails Refusal {
   }
 }
 
-fn Session.start(edit self) -> Text {
+fn Session.start(edit self) -> List<Line> {
   if @phase is :resuming { @phase = :partly_playable }
   map = @download.map
   sounding = map.keyboard.notes().filter(note => map.sources.has(note))
-  @announce(sounding)
+  @phase.announce(map, sounding)
 }
 
 fn Session.next_piece(edit self) -> Reply fails Refusal {
@@ -47,31 +48,38 @@ fn Session.next_piece(edit self) -> Reply fails Refusal {
     return :piece(note, @download.take_piece(note))
   }
 
-  :lines(if @download.is_complete() { "complete\n" } else { "wait\n" })
+  :lines([if @download.is_complete() { :complete } else { :wait }])
 }
 
-fn Session.play(edit self, note: Note) -> Text fails Refusal {
+fn Session.play(edit self, note: Note) -> List<Line> fails Refusal {
   if not @download.map.keyboard.has(note) { fail :no_such_note }
   @interests.play(note, Spread.of(@download.map))
-  "ok\n"
+  [:ok]
 }
 
-fn Session.check_arrival(edit self, note: Note, size: Size, digest: Digest) -> Text fails Refusal {
+fn Session.check_arrival(edit self, note: Note, size: Size, digest: Digest) -> List<Line>
+    fails Refusal {
   if not @download.map.keyboard.has(note) { fail :no_such_note }
   count = @download.progress_of(note).recording.pieces_in(size) else fail :no_such_piece
   match @download.verify(note, count, digest) {
-    :intact(moved) => @announce(moved)
-    :damaged => protocol.damaged_line(note, @download.progress_of(note).verified_size())
+    :intact(moved) => @phase.announce(@download.map, moved)
+    :damaged => [:damaged(note, @download.progress_of(note).verified_size())]
   }
 }
 
-fn Session.announce(edit self, notes: [Note]) -> Text {
-  if @phase is :resuming or notes.is_empty() { return "ok\n" }
-  var lines = protocol.map_lines(@download.map, notes)
-  if @phase is :partly_playable and @download.map.covers_keyboard() {
-    @phase = :playable
-    lines.add("playable\n")
+// Says what each of the notes now plays.
+fn Phase.announce(edit self, map: StandIns, notes: [Note]) -> List<Line> {
+  if self is :resuming or notes.is_empty() { return [:ok] }
+  var lines = List<Line>()
+  for note in notes {
+    lines.push(:map(note, map.sources.get(note) else panic("only notes that sound are announced")))
   }
 
-  lines + "ok\n"
+  if self is :partly_playable and map.covers_keyboard() {
+    self = :playable
+    lines.push(:playable)
+  }
+
+  lines.push(:ok)
+  lines
 }

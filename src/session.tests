@@ -1,6 +1,7 @@
 import sha256
 import ./keyboard { Keyboard }
 import ./player { Player }
+import ./protocol
 import ./samples
 
 const five_keys = Keyboard { lowest: 60, highest: 64, strengths: 2 }
@@ -44,7 +45,7 @@ fn Link.send(edit self, lines: Str) {
     command = protocol.parse_command(line) else panic("the player sends commands")
     match @session.answer(command) {
       :catalog => {}
-      :lines(text) => @player.receive(text)
+      :lines(reply) => @player.receive(protocol.write_lines(reply))
       :piece(note, piece) => {
         file = samples.wav_file(note.key, note.strength)
         @player.receive(protocol.piece_message(note, piece, file[piece.offset..piece.end()]))

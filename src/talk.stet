@@ -40,7 +40,7 @@ pub fn handle_connection(edit connection: listener.Connection, piano: Piano) {
 fn reply_to(line: [u8], edit session: Session, piano: Piano) -> List<u8> fails Refusal {
   match session.answer(protocol.parse_command(line) else fail :bad_command) {
     :catalog => protocol.catalog(piano.library).into_bytes()
-    :lines(text) => copy text.bytes
+    :lines(lines) => protocol.write_lines(lines).into_bytes()
     :piece(note, piece) => {
       bytes = library.read_piece(piano.folder, note, piece) catch e {
         Log.line("can't send a piece: {e}")
