@@ -22,6 +22,11 @@ pub type Download { pub readonly progress: Map<Note, Progress>, pub readonly map
   claim every method {
     stand_ins.is_no_worse(old @map.sources, @map.sources) and @map.max_shift == old @map.max_shift
   }
+  // Reports are always checked against the recordings that the download began with.
+  claim every method {
+    @map.keyboard == old @map.keyboard
+      and every note: Note { recording_of(self, note) == recording_of(old self, note) }
+  }
   // Only `verify` counts anything as verified.
   claim every method except [verify] {
     every note: Note {
@@ -29,8 +34,16 @@ pub type Download { pub readonly progress: Map<Note, Progress>, pub readonly map
     }
   }
 
-spec fn verified_pieces(download: Download, note: Note) -> Int {
+pub spec fn recording_of(download: Download, note: Note) -> Frozen<Recording>? {
+  if download.progress.get(note) is some(progress) { progress.recording } else { none }
+}
+
+pub spec fn verified_pieces(download: Download, note: Note) -> Int {
   if download.progress.get(note) is some(progress) { progress.verified } else { 0 }
+}
+
+pub spec fn sent_pieces(download: Download, note: Note) -> Int {
+  if download.progress.get(note) is some(progress) { progress.sent } else { 0 }
 }
 
 pub proof fn map_is_safe_to_play(download: Download) {
@@ -58,6 +71,14 @@ pub fn Download.progress_of(self, note: Note) -> read Progress {
 
 // Counts a recording's next piece as sent, and returns it.
 pub fn Download.take_piece(edit self, note: Note) -> Piece {
+  claim recording_of(self, note) is some(recording)
+    and recording.pieces.get(sent_pieces(old self, note)) == result
+  claim every other: Note {
+    sent_pieces(self, other) == sent_pieces(old self, other) + Int(other == note)
+  }
+
+  claim identical(@map, old @map)
+
   edit progress = @progress.get(note) else panic("the note is on the keyboard")
   piece = progress.recording.pieces[progress.sent]
   progress.sent += 1
@@ -75,6 +96,24 @@ pub fn Download.verify(edit self, note: Note, count: Size, digest: Digest) -> Ve
     was = verified_pieces(old self, other)
     verified_pieces(self, other)
       == if other == note and result is :intact(_) { max(was, count) } else { was }
+  }
+
+  // No piece is left out. If the first unverified piece is damaged, sending goes back to it, and
+  // sending only skips pieces that have been verified.
+  claim every other: Note {
+    was = sent_pieces(old self, other)
+    verified = verified_pieces(self, other)
+    sent_pieces(self, other)
+      == if other == note and count == verified + 1 { verified } else { max(was, verified) }
+  }
+
+  // The verdict lists every note whose source has changed.
+  claim every other: Note {
+    if result is :intact(moved) and moved.has(other) {
+      @map.sources.get(other) == note
+    } else {
+      @map.sources.get(other) == (old @map.sources).get(other)
+    }
   }
 
   var progress = copy @progress_of(note)
