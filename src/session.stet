@@ -1,5 +1,5 @@
 // Works out the reply to each of one client's commands, without touching the network or the disk.
-import ./download { Download }
+import ./download { Download, recording_of, verified_pieces }
 import ./interests { Interests }
 import ./keyboard { Note, Semitones }
 import ./library { Library }
@@ -14,6 +14,12 @@ pub type Session {
   interests: Interests = Interests(),
   phase: Phase = :resuming,
 }
+  claim @phase is :resuming or (@phase is :playable) == is_all_sounding(@download.map)
+  claim every method {
+    @download.map.max_shift == old @download.map.max_shift and every note: Note {
+      recording_of(@download, note) == recording_of(old @download, note)
+    }
+  }
 
 // While it's resuming, a client reports what it already has. The map is held back until it's done,
 // since a map that's half rebuilt would be worse than the one that the client is playing from.
@@ -21,11 +27,107 @@ type Phase = resuming | partly_playable | playable
 
 pub type Reply = catalog | lines(List<Line>) | piece(Note, Piece)
 
+// What the lines so far have told the client to play for a note. The claims of `new` and `answer`
+// show that it's just what they add up to.
+spec fn Session.told(self, note: Note) -> Note? {
+  if @phase is :resuming { none } else { @download.map.sources.get(note) }
+}
+
+spec fn Session.has_told_every_note(self) -> Bool {
+  @phase is not :resuming and is_all_sounding(@download.map)
+}
+
+spec fn is_all_sounding(map: StandIns) -> Bool {
+  every note: Note {
+    if map.keyboard.has(note) { map.sources.has(note) }
+  }
+}
+
+spec fn lines_of(reply: Reply) -> [Line] {
+  if reply is :lines(lines) { lines } else { [] }
+}
+
+// The source in a note's last `map` line, if it has one.
+spec fn last_source(lines: [Line], note: Note) -> Note? {
+  claim if result is some(source) { lines.has(:map(note, source)) }
+  claim if result is none {
+    every line in lines { not (line is :map(target, _) and target == note) }
+  }
+
+  last = lines.last() else return none
+  if last is :map(target, source) and target == note { return source }
+  last_source(lines[..lines.size - 1], note)
+}
+
+spec fn is_no_worse(note: Note, before: Note?, now: Note) -> Bool {
+  was = before else return true
+  ((now.key - note.key).abs(), (now.strength - note.strength).abs())
+    <= ((was.key - note.key).abs(), (was.strength - note.strength).abs())
+}
+
 pub fn Session.new(library: Library, max_shift: Semitones) -> Session {
+  claim every note: Note { result.told(note) is none }
+  claim result.download.map.max_shift == max_shift
+  claim every note: Note {
+    recording_of(result.download, note) == library.recordings.get(note)
+      and verified_pieces(result.download, note) == 0
+  }
+
   Session { download: Download(library, max_shift) }
 }
 
 pub fn Session.answer(edit self, command: Command) -> Reply fails Refusal {
+  claim if fails { identical(self, old self) }
+
+  // A client that applies each `map` line has the server's map, from its first `start` on.
+  claim (@phase is :resuming) == (old @phase is :resuming and command is not :start)
+  claim if succeeds {
+    every note: Note {
+      (last_source(lines_of(result), note) else (old self).told(note)) == @told(note)
+    }
+  }
+
+  // `start` gives the whole map, even to a client that has forgotten it.
+  claim if command is :start {
+    succeeds and every note: Note {
+      last_source(lines_of(result), note) == @download.map.sources.get(note)
+    }
+  }
+
+  // Each `map` line is safe to act on as soon as it arrives: it names a verified beginning within
+  // reach, which is no worse than the note's last, and the rest of the reply doesn't change it.
+  claim if succeeds {
+    every line in lines_of(result) {
+      if line is :map(note, source) {
+        recording_of(@download, source) is some(recording)
+          and verified_pieces(@download, source) >= recording.beginning_pieces
+          and (source.key - note.key).abs() <= old @download.map.max_shift
+          and is_no_worse(note, (old self).told(note), source)
+          and @told(note) == source
+      }
+    }
+  }
+
+  // `playable` comes once, after the line that gives the last silent note a source.
+  claim if (old self).has_told_every_note() { @has_told_every_note() }
+  claim if succeeds {
+    lines = lines_of(result)
+    is_due = @has_told_every_note() and not (old self).has_told_every_note()
+    lines.count_of(:playable) == Int(is_due) and if is_due { lines is [.., :playable, :ok] }
+  }
+
+  // `complete` answers `next` exactly when every piece is verified, and by then the client has been
+  // told to play each note's own recording.
+  claim if succeeds {
+    lines_of(result).has(:complete) == (command is :next and @download.is_complete())
+  }
+
+  claim if succeeds and lines_of(result).has(:complete) {
+    every note: Note {
+      if @download.map.keyboard.has(note) { @told(note) == note }
+    }
+  }
+
   match command {
     :hello => :catalog
     :start => :lines(@start())
@@ -69,6 +171,19 @@ fn Session.check_arrival(edit self, note: Note, size: Size, digest: Digest) -> L
 
 // Says what each of the notes now plays.
 fn Phase.announce(edit self, map: StandIns, notes: [Note]) -> List<Line> {
+  claim every note: Note {
+    last_source(result, note)
+      == if self is not :resuming and notes.has(note) { map.sources.get(note) } else { none }
+  }
+
+  claim every line in result {
+    if line is :map(note, source) {
+      self is not :resuming and map.sources.get(note) == source
+    } else {
+      line is :playable | :ok
+    }
+  }
+
   if self is :resuming or notes.is_empty() { return [:ok] }
   var lines = List<Line>()
   for note in notes {
