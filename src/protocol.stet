@@ -69,12 +69,24 @@ pub fn piece_message(note: Note, piece: Piece, bytes: [u8]) -> List<u8> {
 }
 
 pub fn write_lines(lines: [Line]) -> Text {
+  // A client that splits the text into lines and words reads just these lines, in order.
+  claim reads_as(result.bytes, lines)
+
   var text = ""
-  for line in lines { text.add("{spell(line)}\n") }
+  for at, line in lines {
+    invariant reads_as(text.bytes, lines[..at])
+
+    spelled = spell(line)
+    proof add_line(text.bytes, lines[..at], spelled.bytes, line)
+    text.add("{spelled}\n")
+  }
+
   text
 }
 
 fn spell(line: Line) -> Text {
+  claim says(result.bytes, line) and not result.bytes.has('\n')
+
   match line {
     :map(note, source) => "map {words(note)} {words(source)}"
     :playable => "playable"
@@ -82,5 +94,48 @@ fn spell(line: Line) -> Text {
     :wait => "wait"
     :complete => "complete"
     :ok => "ok"
+  }
+}
+
+// How a client reads a reply, as README.md gives it.
+pub spec fn reads_as(text: [u8], lines: [Line]) -> Bool {
+  parts = text.parts('\n')
+  parts.size == lines.size + 1
+    and (text.size == 0 or text.last() == '\n')
+    and every at in 0..lines.size { says(parts[at], lines[at]) }
+}
+
+spec fn says(text: [u8], line: Line) -> Bool {
+  match line {
+    :map(note, source) => text.parts(' ') is [name, key, strength, from_key, from_strength]
+      and name == "map"
+      and names(key, strength, note)
+      and names(from_key, from_strength, source)
+    :playable => text == "playable"
+    :damaged(note, verified_size) => text.parts(' ') is [name, key, strength, size]
+      and name == "damaged"
+      and names(key, strength, note)
+      and parsed_int(size) == verified_size
+    :wait => text == "wait"
+    :complete => text == "complete"
+    :ok => text == "ok"
+  }
+}
+
+spec fn names(key: [u8], strength: [u8], note: Note) -> Bool {
+  parsed_int(key) == note.key and parsed_int(strength) == note.strength
+}
+
+proof fn add_line(text: [u8], lines: [Line], spelled: [u8], line: Line) {
+  require reads_as(text, lines), says(spelled, line), not spelled.has('\n')
+  claim reads_as(text + spelled + ['\n'], lines + [line])
+
+  parts_join(spelled, '\n', [])
+  if text.size > 0 {
+    whole_lines = text[..text.size - 1]
+    parts_join(whole_lines, '\n', [])
+    parts_join(whole_lines, '\n', spelled + ['\n'])
+    prove text == whole_lines + ['\n'] + []
+    prove text + spelled + ['\n'] == whole_lines + ['\n'] + (spelled + ['\n'])
   }
 }
