@@ -19,6 +19,11 @@ data Options is cli.Cli {
 
 // The exit code is 2 for a bad option, and 1 for any other failure.
 fn main() {
+  // Every client gets the pitch limit that the operator set.
+  claim before talk.handle_connection(_, piano) {
+    any cli.read<Options> returned options { piano.max_shift == options.max_shift }
+  }
+
   options = cli.read<Options>("piano-server")
   address = options.listen
   folder = options.piano.path()

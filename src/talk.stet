@@ -23,6 +23,24 @@ pub fn options(piano: Piano) -> listener.Options {
 }
 
 pub fn handle_connection(edit connection: listener.Connection, piano: Piano) {
+  // The connection has one session, which keeps to the operator's pitch limit.
+  claim Session.new.calls.size <= 1
+  claim before Session.new(_, max_shift) { max_shift == piano.max_shift }
+
+  // Each of its replies is sent once, as it is, before the next command is answered. Nothing else
+  // is sent but a refusal.
+  claim never uses Session.answer except [reply_to]
+  claim never uses network except [listener.Connection.read_line, listener.Connection.send]
+  claim before reply_to {
+    listener.Connection.send.calls.size == reply_to.calls.size and reply_to never failed
+  }
+
+  claim before listener.Connection.send(_, bytes) {
+    listener.Connection.send.calls.size + 1 == reply_to.calls.size
+      and ((last reply_to returned reply and bytes == reply)
+        or any reply_to failed refusal { bytes == protocol.refusal_line(refusal).bytes })
+  }
+
   var session = Session(piano.library, piano.max_shift)
   loop {
     connection.mark_idle()  // A shutdown doesn't wait for a connection that is between requests.
@@ -38,6 +56,14 @@ pub fn handle_connection(edit connection: listener.Connection, piano: Piano) {
 }
 
 fn reply_to(line: [u8], edit session: Session, piano: Piano) -> List<u8> fails Refusal {
+  // The session answers once, and the bytes say what it answered.
+  claim Session.answer.calls.size <= 1
+  claim if succeeds {
+    any Session.answer returned reply {
+      if reply is :lines(lines) { protocol.reads_as(result, lines) }
+    }
+  }
+
   match session.answer(protocol.parse_command(line) else fail :bad_command) {
     :catalog => protocol.catalog(piano.library).into_bytes()
     :lines(lines) => protocol.write_lines(lines).into_bytes()
