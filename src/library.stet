@@ -2,7 +2,7 @@
 import error
 import io
 import ./keyboard { Keyboard, Note }
-import ./recording { Builder, Piece, Recording }
+import ./recording { Builder, Piece, Recording, describes }
 import ./wav
 
 pub type PieceSize = Int where 1 <= it <= 1 << 20, "has to be from 1 to 1048576"
@@ -64,12 +64,31 @@ fn find_keyboard(folder: Path) -> Keyboard {
 }
 
 fn read_recording(file: io.File, piece_size: PieceSize, beginning: Duration) -> Recording {
+  // The pieces are those of the whole file, if nothing changes it while it's read.
+  claim never uses files except [files.read]
+  claim every contents: List<u8> {
+    if succeeds and io.holds(file.name, contents) { describes(result.pieces, contents) }
+  }
+
+  // The beginning has as much of the sound as was asked for.
+  claim if succeeds {
+    any wav.Sound.bytes_to_play(_, time) returned needed {
+      time == beginning and result.beginning_size() >= needed
+    }
+  }
+
   sound = wav.find_sound((offset, size) => file.read_exact(offset, size))
   file_size = file.size()
   if file_size < sound.start + sound.size { fail wav.Error.cut_short }  // It has just shrunk.
 
   var builder = Builder(), offset = 0
   while offset < file_size {
+    invariant every contents: List<u8> {
+      if io.holds(file.name, contents) {
+        offset <= contents.size and builder.given == contents[..offset]
+      }
+    }
+
     size = min(piece_size, file_size - offset)
     builder.add_piece(file.read_exact(offset, size) else fail wav.Error.cut_short)
     offset += size

@@ -34,13 +34,40 @@ pub fn Recording.pieces_in(self, size: Size) -> Size? {
 pub fn Recording.size(self) -> Int { @bytes_in(@pieces.size) }
 pub fn Recording.beginning_size(self) -> Int { @bytes_in(@beginning_pieces) }
 
+// The pieces run from the file's first byte to its last, with no gap and no overlap, and each has
+// the SHA-256 of the file up to its end.
+pub spec fn describes(pieces: [Piece], file: [u8]) -> Bool {
+  start_of(pieces, pieces.size) == file.size and every at, piece in pieces {
+    end = piece.offset + piece.size
+    piece.offset == start_of(pieces, at)
+      and end <= file.size
+      and piece.digest == sha256.sha256_of(file[..end])
+  }
+}
+
+spec fn start_of(pieces: [Piece], at: Int) -> Int {
+  if pieces.get(at - 1) is some(previous) { previous.offset + previous.size } else { 0 }
+}
+
 // Describes a file that it's given a piece at a time.
-pub type Builder { pieces: List<Piece> = [], size: Size = 0, hash: Sha256 = Sha256.new() }
+pub type Builder {
+  pieces: List<Piece> = [],
+  size: Size = 0,
+  hash: Sha256 = Sha256.new(),
+  pub readonly given: ProofOnly<List<u8>> = proof_only([]),
+}
+  claim describes(@pieces, @given) and @size == @given.size and @hash.has_input(@given)
 
 pub fn Builder.new() -> Builder { Builder {} }
 
 pub fn Builder.add_piece(edit self, bytes: [u8]) {
+  claim @given == old @given + bytes
+
+  spec was = @hash
   @hash.add(bytes)
+  proof @hash.add_appends_input(was, @given, bytes)
+  @given = proof_only(@given + bytes)
+  proof @hash.digest_matches_spec(@given)
   digest = @hash.digest()
   @pieces.push(Piece { offset: @size, size: bytes.size, crc: crc.crc32(0, bytes), digest })
   @size += bytes.size
@@ -49,7 +76,9 @@ pub fn Builder.add_piece(edit self, bytes: [u8]) {
 // The beginning is rounded up to whole pieces.
 pub fn Builder.finish(take self, beginning_size: Int) -> Recording {
   require 0 < beginning_size <= @size
+  claim describes(result.pieces, old @given)
+  claim result.beginning_size() >= beginning_size
 
-  beginning_pieces = @pieces.count(piece => piece.offset < beginning_size)
+  beginning_pieces = @pieces.partition_point(piece => piece.offset < beginning_size)
   Recording { pieces: @pieces, beginning_pieces }
 }

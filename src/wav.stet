@@ -41,6 +41,10 @@ pub fn find_sound<E>(bytes_at: fn(Int, Int) -> List<u8>? fails E) -> Sound fails
 
 // Returns how much of the file a player needs, to play the sound for this long.
 pub fn Sound.bytes_to_play(self, time: Duration) -> Int {
+  claim result <= @start + @size
+  claim result == @start + @size
+    or (result - @start) * 1_000_000 >= time.micros() * @bytes_per_second
+
   wanted = time.micros().mul_div(@bytes_per_second, 1_000_000, :ceiling)
   @start + if wanted is some(bytes) and bytes < @size { bytes } else { Int(@size) }
 }
