@@ -16,7 +16,8 @@ pub fn Piece.matches(self, bytes: [u8]) -> Bool { crc.crc32(0, bytes) == @crc }
 
 // The beginning is the first `beginning_pieces` pieces, and the tail is the rest.
 pub data Recording { pieces: List<Piece>, beginning_pieces: Size }
-  where 1 <= beginning_pieces <= pieces.size
+  where 1 <= beginning_pieces <= pieces.size,
+    every at in 1..pieces.size { pieces[at - 1].end() < pieces[at].end() }
 
 // Returns the number of bytes in the first `count` pieces.
 pub fn Recording.bytes_in(self, count: Size) -> Int {
@@ -27,6 +28,13 @@ pub fn Recording.bytes_in(self, count: Size) -> Int {
 
 // Returns how many pieces make up the first `size` bytes, or none if no piece ends there.
 pub fn Recording.pieces_in(self, size: Size) -> Size? {
+  claim if result is some(count) { 1 <= count <= @pieces.size }
+  claim every at, piece in @pieces { (result == at + 1) == (piece.offset + piece.size == size) }
+
+  prove every later in 0..@pieces.size {
+    every at in 0..later { @pieces[at].end() < @pieces[later].end() }
+  }
+
   count = @pieces.partition_point(piece => piece.end() <= size)
   if count > 0 and @bytes_in(count) == size { count } else { none }
 }

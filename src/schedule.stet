@@ -61,7 +61,7 @@ pub fn pick(download: Download, interests: Interests) -> Note? {
   (try best).0
 }
 
-spec fn lacks_spread_beginning(download: Download, note: Note) -> Bool {
+pub spec fn lacks_spread_beginning(download: Download, note: Note) -> Bool {
   Spread.of(download.map).has(note)
     and download.progress.get(note) is some(progress)
     and progress.sent < progress.recording.beginning_pieces

@@ -1,11 +1,11 @@
 // Works out the reply to each of one client's commands, without touching the network or the disk.
-import ./download { Download, recording_of, verified_pieces }
+import ./download { Download, recording_of, sent_pieces, verified_pieces }
 import ./interests { Interests }
 import ./keyboard { Note, Semitones }
 import ./library { Library }
 import ./protocol { Command, Line, Refusal }
 import ./recording { Digest, Piece }
-import ./schedule
+import ./schedule { lacks_spread_beginning }
 import ./spread { Spread }
 import ./stand_ins { StandIns }
 
@@ -41,6 +41,10 @@ spec fn is_all_sounding(map: StandIns) -> Bool {
   every note: Note {
     if map.keyboard.has(note) { map.sources.has(note) }
   }
+}
+
+spec fn piece_of(download: Download, note: Note, at: Int) -> Piece? {
+  if recording_of(download, note) is some(recording) { recording.pieces.get(at) } else { none }
 }
 
 spec fn lines_of(reply: Reply) -> [Line] {
@@ -126,6 +130,60 @@ pub fn Session.answer(edit self, command: Command) -> Reply fails Refusal {
     every note: Note {
       if @download.map.keyboard.has(note) { @told(note) == note }
     }
+  }
+
+  // Pieces count as verified only by a report that has the size and the digest of the last of them.
+  claim every note: Note {
+    was = verified_pieces(old @download, note)
+    now = verified_pieces(@download, note)
+    now == was
+      or (now > was
+        and command is :got(reported, size, digest)
+        and reported == note
+        and piece_of(@download, note, now - 1) is some(piece)
+        and piece.end() == size
+        and piece.digest == digest)
+  }
+
+  // A report of a piece is never refused. If it's right, the piece is verified. If it's wrong and
+  // that's the first unverified piece, it's the next of its recording to be sent.
+  claim if command is :got(note, size, digest)
+      and recording_of(@download, note) is some(recording) {
+    every at, piece in recording.pieces {
+      if piece.end() == size {
+        succeeds
+          and if piece.digest == digest {
+            verified_pieces(@download, note) > at
+          } else {
+            at != verified_pieces(@download, note) or sent_pieces(@download, note) == at
+          }
+      }
+    }
+  }
+
+  // After `start`, `next` brings a piece for as long as any is unsent.
+  claim if command is :next and @phase is not :resuming {
+    succeeds
+      and (result is :piece(_, _))
+        == any _, progress in old @download.progress { not progress.is_all_sent() }
+  }
+
+  // That's its recording's first unsent piece, and nothing goes ahead of the spread's beginnings.
+  claim if succeeds and result is :piece(note, piece) {
+    piece_of(@download, note, sent_pieces(old @download, note)) == piece and every other: Note {
+      if lacks_spread_beginning(old @download, other) {
+        lacks_spread_beginning(old @download, note)
+      }
+    }
+  }
+
+  // No piece is skipped: it counts as sent only once it has been handed out or verified.
+  claim every note: Note {
+    is_handed_out = succeeds and result is :piece(chosen, _) and chosen == note
+    sent_pieces(@download, note) <= max(
+      sent_pieces(old @download, note) + Int(is_handed_out),
+      verified_pieces(@download, note),
+    )
   }
 
   match command {
