@@ -30,6 +30,13 @@ pub spec fn is_no_worse(before: Map<Note, Note>, after: Map<Note, Note>) -> Bool
   }
 }
 
+// A client that resumes, and reports every beginning that it had, gets a map that's no worse.
+pub proof fn resuming_is_no_worse(before: StandIns, after: StandIns) {
+  require after.keyboard == before.keyboard and after.max_shift >= before.max_shift
+  require every recording in before.playable { after.playable.has(recording) }
+  claim is_no_worse(before.sources, after.sources)
+}
+
 // Pitch matters most, and then strength. A tie goes to the higher and then the softer recording,
 // since a note that's too mellow stands out less than one that's too bright.
 fn is_better(note: Note, a: Note, b: Note) -> Bool {
