@@ -22,6 +22,7 @@
 - Between equally urgent pieces, the later played goes first, and then the nearer to middle C.
 - The server doesn't start if a key between the lowest and the highest lacks a strength, or if a
   .wav file is misnamed, cut short or has no sound. It ignores hidden files and other kinds of file.
+- A .wav file is cut short if it's shorter than its header says, even if all of its sound is there.
 - If a recording changes or goes while the server runs, each client that reaches an affected piece
   gets `error unreadable`, until the file is put back or the server is restarted.
 - The server remembers nothing of a client after its connection ends, not even what was played.

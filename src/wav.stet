@@ -19,6 +19,10 @@ pub fn find_sound<E>(bytes_at: fn(Int, Int) -> List<u8>? fails E) -> Sound fails
   header = bytes_at(0, file_header_size) else fail Error.not_wav
   if not header.starts_with("RIFF") or not header.ends_with("WAVE") { fail Error.not_wav }
 
+  // A file that has all of its sound may still have lost what follows, such as its loop points.
+  stated_size = chunk_header_size + Int(header.le32(4) else panic("a file's header has its size"))
+  if bytes_at(stated_size - 1, 1) is none { fail Error.cut_short }
+
   var offset = file_header_size
   var rate: u32? = none
   loop {

@@ -30,6 +30,23 @@ test "a file that can't be played is refused" {
   expect sound_in(wav_file(60, 1)[..143]) fails :cut_short
 }
 
+test "a file that's cut anywhere is refused, even after its sound" {
+  file = wav_of(format_chunk(100) + chunk("data", "la") + chunk("smpl", "loop points!"))
+  expect sound_in(file).size == 2
+  expect sound_in(file[..each(12..file.size)]) fails :cut_short
+  expect sound_in(file[..each(0..12)]) fails :not_wav
+}
+
+test "a chunk that's cut short is refused, even if the file's header doesn't count the rest" {
+  chunks = format_chunk(100) + chunk("data", "lala")
+  expect sound_in(wav_of(chunks[..each(12, 34)])) fails :cut_short
+}
+
+test "bytes beyond the size in a file's header do no harm" {
+  file = wav_file(60, 1)
+  expect sound_in(concat([file, "TAG"])) == sound_in(file)
+}
+
 test "the sound is inside the file, however that's damaged" (changes: List<(u8, u8)>) {
   var file = wav_file(60, 1)
   for (position, byte) in changes { file[position % 44] = byte }
