@@ -1,4 +1,5 @@
 import ./samples
+import ./session { Session }
 
 type Client { download: Download, interests: Interests = Interests() }
 
@@ -74,4 +75,73 @@ test "whatever is played, each piece is sent exactly once" (steps: List<(u8, u8,
 
   names += client.receive(1000)
   expect names.size == 420 and Set.of(names).size == 420
+}
+
+test "strengths are filled in from coarse to fine" {
+  library = samples.library_of(Keyboard { lowest: 60, highest: 60, strengths: 16 })
+  var client = Client { download: Download(library, 2) }
+  firsts = client.receive(32).filter(name => name.ends_with("@0"))
+  expect firsts == [8, 4, 12, 2, 6, 10, 14, 1, 3, 5, 7, 9, 11, 13, 15, 16].map(n => "60-{n}@0")
+}
+
+// With a shift of one semitone, this piano's spread is the keys 58, 61 and 63, at strength 4.
+const seven_by_seven = Keyboard { lowest: 57, highest: 63, strengths: 7 }
+
+table covering_key(key: Int) -> Int {
+  57..=59 => 58
+  60..=62 => 61
+  else    => 63
+}
+
+// Where a recording's next piece comes in the order that README.md and NOTES.md give.
+fn rank(note: Note, sent: Int, plays: [Note]) -> (Int, Int, Int, Int) {
+  covers = note.strength == 4 and covering_key(note.key) == note.key
+  played = plays.find_last_where(play => play == note)
+  near = plays.find_last_where(
+    play => (covers and covering_key(play.key) == note.key)
+      or ((play.key - note.key).abs() <= 2 and (play.strength - note.strength).abs() <= 1)
+  )
+
+  (group, depth) = match (sent < 2, played, near) {
+    (true, _, _) if covers => (1, 0)
+    (true, some(_), _) => (2, 0)
+    (true, none, some(_)) => (3, 0)
+    (false, some(_), _) => (4, sent)
+    (true, none, none) => (5, [2, 1, 2, 0, 2, 1, 2][note.strength - 1])
+    (false, none, _) => (6, sent)
+  }
+
+  (group, depth, -(played else near else -1), (note.key - 60).abs())
+}
+
+fn expect_most_urgent(edit session: Session, edit sent: Map<Note, Int>, plays: [Note]) {
+  ranks = sent.filter_map((note, count) => if count < 4 { rank(note, count, plays) } else { none })
+  if session.answer(:next) is :piece(note, piece) {
+    expect piece.offset == 40 * sent[note]
+    expect rank(note, sent[note], plays) == ranks.min()
+    sent.increment(note)
+  } else {
+    expect ranks.is_empty()
+  }
+}
+
+type UpToSix = Int where 0 <= it <= 6
+
+test "each piece is the most urgent, whatever has been played" (
+  steps: List<(UpToSix, UpToSix, UpToSix)>,
+) {
+  var session = Session(samples.library_of(seven_by_seven), 1)
+  var sent = Map.of(seven_by_seven.notes(), note => (note, 0)), plays = List<Note>()
+  for (key, strength, count) in steps {
+    // The first note is played before `start`.
+    note = Note { key: 57 + key, strength: 1 + strength }
+    plays.push(note)
+    _ = session.answer(:play(note))
+    _ = session.answer(:start)
+    for _ in 0..count { expect_most_urgent(edit session, edit sent, plays) }
+  }
+
+  _ = session.answer(:start)
+  for _ in 0..=49 * 4 { expect_most_urgent(edit session, edit sent, plays) }
+  expect sent.all((_, count) => count == 4)
 }

@@ -23,6 +23,12 @@ test "pitch counts for more than strength, and ties go to the higher and the sof
   }
 }
 
+test "between a higher stand-in and a softer one, the higher wins" {
+  var map = StandIns(octave, 2)
+  for recording in [note(64, 1), note(66, 3)] { _ = map.add(recording) }
+  expect map.sources.get(note(65, 2)) == note(66, 3)
+}
+
 test "the order of arrival doesn't matter" (picks: List<u8>) {
   notes = octave.notes()
   var forward = StandIns(octave, 2), backward = StandIns(octave, 2)
