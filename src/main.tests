@@ -81,14 +81,15 @@ test "hello describes the piano, whatever else is in its folder" with scenarios 
 
 test "a piano with a gap is refused" with scenarios {
   with_piano(() => {
-    remove_file("piano/62-3.wav")
-    expect_no_start("62-3.wav")
+    name = each("62-3.wav", "60-3.wav", "65-3.wav", "60-1.wav")
+    remove_file("piano/{name}")
+    expect_no_start(name)
   })
 }
 
 test "a piano with a misnamed recording is refused" with scenarios {
   with_piano(() => {
-    write_file("piano/C4.wav", "")
+    write_file("piano/{each("C4.wav", "66-1.WAV")}", "")
     expect_no_start("isn't named KEY-STRENGTH.wav")
   })
 }
@@ -103,6 +104,20 @@ test "a piano with a broken recording is refused" with scenarios {
 test "a folder with no recordings is refused" with scenarios {
   scenarios.run(main, autostart: false, files: [("piano/LICENSE.txt", "")], () => {
     expect_no_start("has no recordings")
+  })
+}
+
+test "an option that's out of range is refused" with scenarios {
+  option = each(
+    "--max-shift=-1",
+    "--max-shift=128",
+    "--beginning=0s",
+    "--piece-bytes=0",
+    "--piece-bytes=1048577",
+  )
+  with_piano(() => {
+    ended = scenarios.run_command("{arguments.join(" ")} {option}")
+    expect ended.exit_code == 2 and ended.stderr.contains(option.cut('=').0)
   })
 }
 
@@ -173,6 +188,7 @@ test "a damaged piece stays out of the map, and is sent again" with scenarios {
   with_server(() => {
     _ = send("a", "start\nnext\nnext\n" + got(63, 2, 40))
     expect send("a", "got 63 2 80 {"0".repeat(64)}\n") == "damaged 63 2 40\n"
+    expect send("a", "got 63 2 120 {"0".repeat(64)}\n") == "damaged 63 2 40\n"
     expect_piece("a", 63, 2, 40)
   })
 }
@@ -212,6 +228,19 @@ test "a recording that has changed or gone isn't sent until it's put back" with 
     write_file("piano/63-2.wav", wav_file(63, 2))
     expect send("c", got(63, 2, 40) + "start\n") == "ok\nok\n"
     expect_piece("c", 63, 2, 40)
+  })
+}
+
+test "a change to any piece of a recording is noticed" with scenarios {
+  offset = each(0, 40, 80, 120)
+  with_server(() => {
+    var file = wav_file(63, 2)
+    file[offset + 20] ^= 1
+    write_file("piano/63-2.wav", file)
+
+    reply = write_bytes("a", "start\n" + "next\n".repeat(18 * 4), 1s)
+    expect reply.bytes().contains("error unreadable ")
+    expect not reply.bytes().contains("piece 63 2 {offset} ")
   })
 }
 
@@ -259,6 +288,13 @@ test "a bad line closes the connection" with scenarios {
     expect_refusal("h", "play 66 1\n", "no_such_note")
     expect_refusal("i", "next\n", "not_started")
     expect_refusal("j", "play 60 99999999999999999999\n", "bad_command")
+  })
+}
+
+test "a line may have 256 bytes, and no more" with scenarios {
+  with_server(() => {
+    expect send("a", "start".pad_end(256) + "\n") == "ok\n"
+    expect_refusal("a", "start".pad_end(257) + "\n", "too_long")
   })
 }
 

@@ -16,6 +16,11 @@ test "the longest beginning at the highest rate is the whole sound" {
   expect sound.bytes_to_play(Duration.from_seconds(Int.max_value())) == 46
 }
 
+test "a second of 16-bit stereo has four bytes for each frame" {
+  format = concat([[1, 0, 2, 0], u32(44_100).le_bytes(), u32(176_400).le_bytes(), [4, 0, 16, 0]])
+  expect sound_in(wav_of(chunk("fmt ", format) + chunk("data", "lala"))).bytes_per_second == 176_400
+}
+
 test "other chunks don't count as sound" {
   file = wav_of(chunk("bext", "x".repeat(601)) + format_chunk(100) + chunk("data", "lalala"))
   expect sound_in(file) == Sound { start: 654, size: 6, bytes_per_second: 100 }
@@ -23,7 +28,10 @@ test "other chunks don't count as sound" {
 
 test "a file that can't be played is refused" {
   expect sound_in("fLaC, and some more") fails :not_wav
+  expect sound_in(chunk("RIFF", "AVI and some more")) fails :not_wav
+  expect sound_in(chunk("RIFX", "WAVE and some more")) fails :not_wav
   expect sound_in(wav_of(chunk("data", "la"))) fails :no_format
+  expect sound_in(wav_of(chunk("fmt ", "too short") + chunk("data", "lalala"))) fails :no_format
   expect sound_in(wav_of(format_chunk(0) + chunk("data", "la"))) fails :no_format
   expect sound_in(wav_of(format_chunk(100))) fails :no_sound
   expect sound_in(wav_of(format_chunk(100) + chunk("data", ""))) fails :no_sound
