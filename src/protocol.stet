@@ -74,6 +74,7 @@ pub fn write_lines(lines: [Line]) -> Text {
 
   var text = ""
   for at, line in lines {
+    // The text so far reads as the lines so far.
     invariant reads_as(text.bytes, lines[..at])
 
     spelled = spell(line)
@@ -130,12 +131,6 @@ proof fn add_line(text: [u8], lines: [Line], spelled: [u8], line: Line) {
   require reads_as(text, lines), says(spelled, line), not spelled.has('\n')
   claim reads_as(text + spelled + ['\n'], lines + [line])
 
-  parts_join(spelled, '\n', [])
-  if text.size > 0 {
-    whole_lines = text[..text.size - 1]
-    parts_join(whole_lines, '\n', [])
-    parts_join(whole_lines, '\n', spelled + ['\n'])
-    prove text == whole_lines + ['\n'] + []
-    prove text + spelled + ['\n'] == whole_lines + ['\n'] + (spelled + ['\n'])
-  }
+  // The text ends with a newline, so its last part is empty.
+  if text.size > 0 { parts_join(text[..text.size - 1], '\n', []) }
 }

@@ -71,11 +71,8 @@ pub fn Builder.new() -> Builder { Builder {} }
 pub fn Builder.add_piece(edit self, bytes: [u8]) {
   claim @given == old @given + bytes
 
-  spec was = @hash
   @hash.add(bytes)
-  proof @hash.add_appends_input(was, @given, bytes)
   @given = proof_only(@given + bytes)
-  proof @hash.digest_matches_spec(@given)
   digest = @hash.digest()
   @pieces.push(Piece { offset: @size, size: bytes.size, crc: crc.crc32(0, bytes), digest })
   @size += bytes.size
