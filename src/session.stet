@@ -222,7 +222,11 @@ fn Session.check_arrival(edit self, note: Note, size: Size, digest: Digest) -> L
   if not @download.map.keyboard.has(note) { fail :no_such_note }
   count = @download.progress_of(note).recording.pieces_in(size) else fail :no_such_piece
   match @download.verify(note, count, digest) {
-    :intact(moved) => @phase.announce(@download.map, moved)
+    :intact(moved) => {
+      // A note that sounded still does, so a keyboard that was playable stays so.
+      prove if is_all_sounding(old @download.map) { is_all_sounding(@download.map) }
+      @phase.announce(@download.map, moved)
+    }
     :damaged => [:damaged(note, @download.progress_of(note).verified_size())]
   }
 }
@@ -233,6 +237,13 @@ fn Phase.announce(edit self, map: StandIns, notes: [Note]) -> List<Line> {
     last_source(result, note)
       == if self is not :resuming and notes.has(note) { map.sources.get(note) } else { none }
   }
+
+  claim self
+    == if old self is :partly_playable and not notes.is_empty() and is_all_sounding(map) {
+      :playable
+    } else {
+      old self
+    }
 
   claim every line in result {
     if line is :map(note, source) {
