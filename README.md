@@ -67,25 +67,58 @@ ahead to keep the link busy.
 
 ## What's proved
 
-These hold for the state that the server keeps for a connection, whatever the client sends:
+These hold of the lines that a connection is sent, whatever commands the client sends:
 
-- The map never points to a recording whose beginning is unverified, and pieces count as verified
-  exactly when a hash of the client's that covers them has matched the server's.
-- No stand-in is shifted beyond the allowed distance.
+- From the first `start` on, a client that applies each `map` line has exactly the server's map, and
+  every `start` gives all of it.
+- A `map` line never names a recording whose beginning is unverified, or one that's shifted beyond
+  `--max-shift`.
 - A note never goes silent or is shifted further, and at the same shift its stand-in never gets
   further in strength. It always has the best of the verified beginnings within reach.
-- When the download is complete, every note uses its own recording.
+- `playable` comes once, after the `map` line that gives the last silent note a stand-in.
+- `complete` answers `next` exactly when every piece is verified, and by then every note has been
+  told to play its own recording.
+- Pieces count as verified exactly when a hash of the client's that covers them has matched the
+  server's. A report of a real piece is never refused.
+- After `start`, `next` chooses a piece for as long as any is unsent, and skips none that's
+  unverified. If a recording's first unverified piece is reported damaged, sending goes back to it.
 - No other piece is chosen while part of a beginning in the spread is unsent, and once those
   beginnings are verified, every note sounds.
-- There's always a next piece to choose until all have been sent.
+
+And of the rest:
+
+- A recording's pieces run from the first byte of its file to the last, and each hash is the SHA-256
+  of the file up to the end of that piece. Its beginning has at least the time that was asked for,
+  or else all of its sound.
+- A map that's rebuilt from at least the same beginnings is no worse, unless `--max-shift` was
+  lowered.
+
+### Where the proofs stop
+
+- They begin with a parsed command, and end with the bytes that are handed to the connection. They
+  cover the spelling of `map`, `playable`, `damaged`, `wait`, `complete` and `ok`, but not the reply
+  to `hello`, a piece's header and bytes, or an `error` line.
+- They're about one connection. Across a reconnection, the client has to report its beginnings.
+- The one about a file supposes that nothing changes it while the server starts, and takes the
+  sound's position and rate as they were found in its header. That `--beginning` and `--piece-bytes`
+  reach it is only tested.
+- "Best" and "the spread" mean what the code says that they do. That ties go to the higher and the
+  softer, and that the spread is the fewest keys, are only tested.
+- They don't say that a reply comes, or that a download ends. A guard that failed would end that
+  connection.
 
 ## What's only tested
 
-- Reading the files, finding their beginnings, and working out their hashes.
-- Parsing options and commands, and putting the map and the right bytes on the wire.
-- The rest of the order, and how playing steers it.
-- That damaged pieces are sent again and downloads finish, and that resuming keeps the map.
+- Finding the files, matching each to its note, reading WAV headers, and refusing a broken piano.
+- Parsing options and commands, the reply to `hello`, and putting a piece's bytes on the wire.
+- The rest of the order, and how playing steers it, against a plain model of the list above.
+- That downloads finish despite damage and reconnections. The test's client checks each line against
+  SPEC.md's rules, and its map is compared with a plain model after every reply.
+- The error codes, the size in `damaged`, a full server, idle clients and shutting down.
 - Several clients at once, and the largest keyboard.
 
-Each piece is checked at run time against its CRC from startup, as it's read from the disk. Indexes
-and lookups that aren't proved safe are checked at run time too.
+## What's checked at run time
+
+Each piece is checked against its CRC from startup, as it's read from the disk. Indexes and lookups
+that aren't proved safe are checked too, and so is the order of a recording's pieces, once at
+startup.
