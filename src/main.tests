@@ -193,6 +193,20 @@ test "a damaged piece stays out of the map, and is sent again" with scenarios {
   })
 }
 
+test "the pieces behind a damaged one are sent again, even if only its hash was damaged"
+    with scenarios {
+  with_server(() => {
+    _ = send("a", "start\nnext\nnext\n")
+    expect send("a", "got 63 2 40 {"0".repeat(64)}\n") == "damaged 63 2 0\n"
+    expect_piece("a", 63, 2, 0)
+
+    // This report was on its way when the client went back, and dropped the piece that it's of.
+    expect send("a", got(63, 2, 80)) == "damaged 63 2 0\n"
+    expect_piece("a", 63, 2, 40)
+    expect send("a", got(63, 2, 40) + got(63, 2, 80)).ends_with("playable\nok\n")
+  })
+}
+
 test "a client that hasn't reported its pieces is told to wait" with scenarios {
   with_server(() => {
     begin("a")
