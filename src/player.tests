@@ -14,6 +14,7 @@ pub data Player {
   has_heard_playable: Bool = false,    // On this connection.
   reports: Deque<Text> = Deque(),      // The `got` lines that it has yet to send.
   damages_next_piece: Bool = false,
+  damages_next_hash: Bool = false,
   is_complete: Bool = false,
 }
 
@@ -56,7 +57,9 @@ fn Player.store(edit self, note: (Int, Int), offset: Int, bytes: [u8]) {
   file.truncate(offset)
   file.extend(bytes)
   if replace(edit @damages_next_piece, false) { file[offset] ^= 1 }
-  @reports.push_back(report(note, file))
+  var hashed = copy file
+  if replace(edit @damages_next_hash, false) { hashed[offset] ^= 2 }
+  @reports.push_back(report(note, hashed))
 }
 
 fn report(note: (Int, Int), file: [u8]) -> Text {

@@ -68,7 +68,15 @@ fn Link.expect_map_of_model(self) {
 }
 
 type Few = Int where 0 <= it <= 4
-type Step = ask(Few) | report(Few) | play(Few, Bool) | damage | start_again | reconnect
+
+type Step =
+  | ask(Few)
+  | report(Few)
+  | play(Few, Bool)
+  | damage
+  | damage_hash
+  | start_again
+  | reconnect
 
 fn Link.take_step(edit self, step: Step) {
   match step {
@@ -76,6 +84,7 @@ fn Link.take_step(edit self, step: Step) {
     :report(count) => for _ in 0..=count { @send(@player.reports.pop_front() else break) }
     :play(key, is_loud) => @send("play {60 + key} {if is_loud { 2 } else { 1 }}\n")
     :damage => @player.damages_next_piece = true
+    :damage_hash => @player.damages_next_hash = true
     :start_again => {
       @player.announced.clear()
       @send("start\n")
@@ -92,6 +101,7 @@ fn Link.take_step(edit self, step: Step) {
 fn Link.expect_to_finish(edit self) {
   // There are 40 pieces, and one more round brings `complete`.
   @player.damages_next_piece = false
+  @player.damages_next_hash = false
   for _ in 0..41 {
     reports = @player.take_reports()
     @send(reports + "next\n")
@@ -109,6 +119,18 @@ test "the rules hold and the download finishes, whatever happens on the way" (
     for step in steps { link.take_step(step) }
   }
 
+  link.expect_to_finish()
+}
+
+test "the rules hold and the download finishes, however reports cross the pieces that are resent" {
+  var link = Link(4)
+  link.take_step(:play(4, false))  // So this recording's four pieces come first.
+  link.take_step(each(Step.damage, Step.damage_hash))
+  link.take_step(:ask(each(0..4)))
+  link.take_step(:report(0))
+
+  link.take_step(each(Step.damage, Step.damage_hash, Step.start_again))
+  for _ in 0..4 { link.take_step(each(Step.ask(0), Step.report(0))) }
   link.expect_to_finish()
 }
 
