@@ -59,6 +59,8 @@ ahead to keep the link busy.
 - **Report every piece with `got`,** in the order that they came. BYTES is OFFSET + SIZE, and SHA256
   is the hash in hex of the file's first BYTES bytes. The server never sends hashes, so a client can't
   pass by echoing one. A damaged piece is sent again, along with those after it in its file.
+  From then on, that file's pieces count only one at a time, once they've been sent again. A report
+  that's ahead of its turn gets `damaged`, even if its hash is right.
 - **To resume,** send two `got` lines for each file before `start`: one for its beginning, and one for
   all of the whole pieces that you have. Without the first, damage in a tail would hide a good
   beginning, and the map could be worse than before.
@@ -78,8 +80,10 @@ These hold of the lines that a connection is sent, whatever commands the client 
 - `playable` comes once, after the `map` line that gives the last silent note a stand-in.
 - `complete` answers `next` exactly when every piece is verified, and by then every note has been
   told to play its own recording.
-- Pieces count as verified exactly when a hash of the client's that covers them has matched the
-  server's. A report of a real piece is never refused.
+- Pieces count as verified only when a hash of the client's that covers them has matched the
+  server's. A match is enough, until sending has gone back in that recording. After that, it counts
+  exactly when it's for the first unverified piece, and that piece has been sent again. A report of
+  a real piece never gets an `error`.
 - After `start`, `next` chooses a piece for as long as any is unsent, and skips none that's
   unverified. If a recording's first unverified piece is reported damaged, sending goes back to it.
 - No other piece is chosen while part of a beginning in the spread is unsent, and once those

@@ -5,14 +5,24 @@ import ./recording { Digest, Piece, Recording }
 import ./stand_ins { StandIns }
 
 // A recording's pieces are sent and verified in order, so two counts say how far it has got.
-pub data Progress { recording: Frozen<Recording>, verified: Size = 0, sent: Size = 0 }
-  where verified <= sent <= recording.pieces.size
+pub data Progress {
+  recording: Frozen<Recording>,
+  verified: Size = 0,
+  sent: Size = 0,
+  has_gone_back: Bool = false,  // Whether damage has ever lowered `sent`.
+} where verified <= sent <= recording.pieces.size
 
 pub fn Progress.is_playable(self) -> Bool { @verified >= @recording.beginning_pieces }
 pub fn Progress.is_complete(self) -> Bool { @verified == @recording.pieces.size }
 pub fn Progress.is_beginning_sent(self) -> Bool { @sent >= @recording.beginning_pieces }
 pub fn Progress.is_all_sent(self) -> Bool { @sent == @recording.pieces.size }
 pub fn Progress.verified_size(self) -> Int { @recording.bytes_in(@verified) }
+
+// When sending goes back, the client loses the pieces behind the damaged one, but their reports may
+// be on their way. So from then on, each piece has to be sent and then reported in its turn.
+fn Progress.is_out_of_turn(self, count: Size) -> Bool {
+  @has_gone_back and count > min(@verified + 1, @sent)
+}
 
 pub type Download { pub readonly progress: Map<Note, Progress>, pub readonly map: StandIns }
   claim every note: Note { @progress.has(note) == @map.keyboard.has(note) }
@@ -27,10 +37,11 @@ pub type Download { pub readonly progress: Map<Note, Progress>, pub readonly map
     @map.keyboard == old @map.keyboard
       and every note: Note { recording_of(self, note) == recording_of(old self, note) }
   }
-  // Only `verify` counts anything as verified.
+  // Only `verify` counts anything as verified, or goes back.
   claim every method except [verify] {
     every note: Note {
       verified_pieces(self, note) == verified_pieces(old self, note)
+        and has_gone_back(self, note) == has_gone_back(old self, note)
     }
   }
 
@@ -46,6 +57,10 @@ pub spec fn sent_pieces(download: Download, note: Note) -> Int {
   if download.progress.get(note) is some(progress) { progress.sent } else { 0 }
 }
 
+pub spec fn has_gone_back(download: Download, note: Note) -> Bool {
+  download.progress.get(note) is some(progress) and progress.has_gone_back
+}
+
 pub proof fn map_is_safe_to_play(download: Download) {
   claim every note, source in download.map.sources {
     download.progress.get(source) is some(progress)
@@ -57,7 +72,9 @@ pub proof fn map_is_safe_to_play(download: Download) {
 pub fn Download.new(library: Library, max_shift: Semitones) -> Download {
   claim result.map.max_shift == max_shift and result.map.keyboard == library.keyboard
   claim every note, progress in result.progress {
-    progress.sent == 0 and library.recordings.get(note) == progress.recording
+    progress.sent == 0
+      and not progress.has_gone_back
+      and library.recordings.get(note) == progress.recording
   }
 
   var progress = Map<Note, Progress>()
@@ -91,7 +108,8 @@ pub type Verdict = intact(moved: List<Note>) | damaged
 pub fn Download.verify(edit self, note: Note, count: Size, digest: Digest) -> Verdict {
   require 1 <= count <= @progress_of(note).recording.pieces.size
   claim (result is :intact(_))
-    == (digest == (old self).progress_of(note).recording.pieces[count - 1].digest)
+    == (digest == (old self).progress_of(note).recording.pieces[count - 1].digest
+      and not (old self).progress_of(note).is_out_of_turn(count))
   claim every other: Note {
     was = verified_pieces(old self, other)
     verified_pieces(self, other)
@@ -107,6 +125,11 @@ pub fn Download.verify(edit self, note: Note, count: Size, digest: Digest) -> Ve
       == if other == note and count == verified + 1 { verified } else { max(was, verified) }
   }
 
+  claim every other: Note {
+    has_gone_back(self, other)
+      == (has_gone_back(old self, other) or sent_pieces(self, other) < sent_pieces(old self, other))
+  }
+
   // The verdict lists every note whose source has changed.
   claim every other: Note {
     if result is :intact(moved) and moved.has(other) {
@@ -117,11 +140,11 @@ pub fn Download.verify(edit self, note: Note, count: Size, digest: Digest) -> Ve
   }
 
   var progress = copy @progress_of(note)
-  if digest != progress.recording.pieces[count - 1].digest {
+  if digest != progress.recording.pieces[count - 1].digest or progress.is_out_of_turn(count) {
     // One damaged piece spoils the digests of those that were already on their way behind it.
     // Going back for each of those too would send the same pieces several times.
-    if count == progress.verified + 1 {
-      @progress[note] = Progress { ..progress, sent: progress.verified }
+    if count == progress.verified + 1 and count <= progress.sent {
+      @progress[note] = Progress { ..progress, sent: progress.verified, has_gone_back: true }
     }
 
     return :damaged

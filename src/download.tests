@@ -19,6 +19,7 @@ test "a recording enters the map once all of its beginning is verified" {
   expect download.confirm(middle_c, 1) == :intact([])
   expect download.verify(middle_c, 2, wrong_digest) == :damaged
   expect download.map.sources.is_empty()
+  for _ in 0..2 { _ = download.take_piece(middle_c) }
   expect download.confirm(middle_c, 2) == :intact([middle_c, c_sharp])
   expect download.confirm(middle_c, 3) == :intact([])
 }
@@ -31,6 +32,24 @@ test "a damaged piece and those behind it are sent again, once" {
   expect download.take_piece(middle_c).offset == 40
   _ = download.verify(middle_c, 3, wrong_digest)
   expect download.take_piece(middle_c).offset == 80
+}
+
+test "once sending has gone back, a piece counts only after it's sent again, and in its turn" {
+  var download = two_keys()
+  for _ in 0..2 { _ = download.take_piece(middle_c) }
+  _ = download.verify(middle_c, 1, wrong_digest)
+  expect download.confirm(middle_c, each(1, 2)) == :damaged
+
+  for _ in 0..2 { _ = download.take_piece(middle_c) }
+  expect download.confirm(middle_c, 2) == :damaged
+  expect download.confirm(middle_c, 1) == :intact([])
+  expect download.confirm(middle_c, 2) == :intact([middle_c, c_sharp])
+}
+
+test "a wrong hash from a client that's resuming doesn't cost it its right one" {
+  var download = two_keys()
+  expect download.verify(middle_c, 1, wrong_digest) == :damaged
+  expect download.confirm(middle_c, 4) == :intact([middle_c, c_sharp])
 }
 
 test "a late report takes nothing back" {

@@ -1,5 +1,5 @@
 // Works out the reply to each of one client's commands, without touching the network or the disk.
-import ./download { Download, recording_of, sent_pieces, verified_pieces }
+import ./download { Download, has_gone_back, recording_of, sent_pieces, verified_pieces }
 import ./interests { Interests }
 import ./keyboard { Note, Semitones }
 import ./library { Library }
@@ -75,6 +75,7 @@ pub fn Session.new(library: Library, max_shift: Semitones) -> Session {
   claim every note: Note {
     recording_of(result.download, note) == library.recordings.get(note)
       and verified_pieces(result.download, note) == 0
+      and not has_gone_back(result.download, note)
   }
 
   Session { download: Download(library, max_shift) }
@@ -145,15 +146,33 @@ pub fn Session.answer(edit self, command: Command) -> Reply fails Refusal {
         and piece.digest == digest)
   }
 
-  // A report of a piece is never refused. If it's right, the piece is verified. If it's wrong and
-  // that's the first unverified piece, it's the next of its recording to be sent.
+  // Once sending has gone back in a recording, its pieces are verified one at a time, and only
+  // after they've been sent again. So an old report can't vouch for a piece that's being replaced.
+  claim every note: Note {
+    was_sent = sent_pieces(old @download, note)
+    if has_gone_back(old @download, note) {
+      has_gone_back(@download, note)
+        and verified_pieces(@download, note) <= was_sent
+        and verified_pieces(@download, note) <= verified_pieces(old @download, note) + 1
+    } else {
+      has_gone_back(@download, note) == (sent_pieces(@download, note) < was_sent)
+    }
+  }
+
+  // A report of a piece is never refused. If it's right, the piece is verified, unless sending has
+  // gone back and it's out of turn. If it's wrong and that's the first unverified piece, it's the
+  // next of its recording to be sent.
   claim if command is :got(note, size, digest)
       and recording_of(@download, note) is some(recording) {
     every at, piece in recording.pieces {
       if piece.end() == size {
         succeeds
           and if piece.digest == digest {
-            verified_pieces(@download, note) > at
+            is_in_turn =
+              at <= verified_pieces(old @download, note) and at < sent_pieces(old @download, note)
+            if is_in_turn or not has_gone_back(old @download, note) {
+              verified_pieces(@download, note) > at
+            }
           } else {
             at != verified_pieces(@download, note) or sent_pieces(@download, note) == at
           }

@@ -7,15 +7,24 @@ import ./samples
 const five_keys = Keyboard { lowest: 60, highest: 64, strengths: 2 }
 
 // What a connection's map should be, worked out from the client's commands alone.
-type Model { has_started: Bool = false, beginnings: Set<(Int, Int)> = Set() }
+type Model {
+  has_started: Bool = false,
+  beginnings: Set<(Int, Int)> = Set(),
+  // The end of each damaged piece, until it's reported again.
+  awaited: Map<(Int, Int), Int> = Map(),
+}
 
 fn Model.hear(edit self, command: Command) {
   if command is :start { @has_started = true }
-  if command is :got(note, size, digest) {
-    file = samples.wav_file(note.key, note.strength)
-    if size >= 80 and digest == sha256.sha256(file[..size]) {
-      @beginnings.add((note.key, note.strength))
-    }
+  :got(Note { key, strength }, size, digest) = command else return
+  note = (key, strength)
+  if @awaited.get(note) is some(end) and size > end { return }  // It came behind a damaged piece.
+
+  if digest == sha256.sha256(samples.wav_file(key, strength)[..size]) {
+    _ = @awaited.swap_remove(note)
+    if size >= 80 { @beginnings.add(note) }
+  } else if @has_started {
+    @awaited[note] = size
   }
 }
 
