@@ -3,10 +3,10 @@ import ./session { Session }
 
 type Client { download: Download, interests: Interests = Interests() }
 
-// This piano's spread is the keys 58, 63 and 68, at strength 4.
-fn Client.new() -> Client {
+// With a shift of two semitones, this piano's spread is the keys 58, 63 and 68, at strength 4.
+fn Client.new(max_shift: Int = 2) -> Client {
   library = samples.library_of(Keyboard { lowest: 56, highest: 70, strengths: 7 })
-  Client { download: Download(library, 2) }
+  Client { download: Download(library, max_shift) }
 }
 
 fn Client.play(edit self, key: Int, strength: Int) {
@@ -44,6 +44,18 @@ test "an early note reorders the spread, and then gets its own beginning" {
   client.play(70, 7)
   expect client.receive(8)
     == ["68-4@0", "68-4@40", "58-4@0", "58-4@40", "63-4@0", "63-4@40", "70-7@0", "70-7@40"]
+}
+
+test "a played note's cover goes ahead of a neighbor in the spread that can't reach it" {
+  var client = Client(1)
+  client.play(65, 4)
+  expect client.receive(4) == ["66-4@0", "66-4@40", "63-4@0", "63-4@40"]
+}
+
+test "the latest note's cover goes first, even if it was itself played earlier" {
+  var client = Client()
+  for key in [58, 68, 59] { client.play(key, 4) }
+  expect client.receive(4) == ["58-4@0", "58-4@40", "68-4@0", "68-4@40"]
 }
 
 test "a played note gets its beginning, its neighbors' beginnings, and then its tail" {
