@@ -89,6 +89,39 @@ test "whatever is played, each piece is sent exactly once" (steps: List<(u8, u8,
   expect names.size == 420 and Set.of(names).size == 420
 }
 
+test "the first beginning sounds the latest note, whatever was played before" {
+  max_shift = each(0..=3)
+  latest = each(56..=70)
+  var client = Client(max_shift)
+  if each(false, true) {
+    for key in 56..=70 { client.play(key, 4) }
+  }
+
+  client.play(latest, each(1, 4))
+  expect pick(client.download, client.interests) is some(first)
+    and (first.key - latest).abs() <= max_shift
+}
+
+test "while a played note is silent, each piece is in reach of one that was played" (
+  max_shift: UpToSix,
+  steps: List<(u8, u8, Bool)>,
+) {
+  var client = Client(max_shift), played = List<Int>(), begun = List<Int>()
+  for (key, strength, takes_piece) in steps {
+    played.push(56 + key % 15)
+    client.play(56 + key % 15, 1 + strength % 7)
+    if not takes_piece or played.all(at => is_in_reach(at, begun, max_shift)) { continue }
+
+    note = pick(client.download, client.interests) else panic("a note is still silent")
+    expect is_in_reach(note.key, played, max_shift)
+    if client.download.take_piece(note).end() == 80 { begun.push(note.key) }
+  }
+}
+
+fn is_in_reach(key: Int, others: [Int], max_shift: Int) -> Bool {
+  others.any(other => (key - other).abs() <= max_shift)
+}
+
 test "strengths are filled in from coarse to fine" {
   library = samples.library_of(Keyboard { lowest: 60, highest: 60, strengths: 16 })
   var client = Client { download: Download(library, 2) }
