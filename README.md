@@ -33,7 +33,7 @@ reads all of the files before it listens, which took 17 s for 10 GB, and keeps o
 ## The order
 
 1. The beginnings of the *spread*: the fewest keys that cover the keyboard, at the middle strength.
-   Those that cover a played note go first.
+   Those that cover a played note go first, starting with the latest note.
 2. The beginnings of played notes, the latest first.
 3. The beginnings within two keys and one strength of a played note.
 4. The tails of played notes, growing evenly.

@@ -7,8 +7,12 @@ const near_strengths = 1
 
 pub type Level = untouched | near | played
 
-// `turn` is higher for a later note.
-pub data Interest { level: Level = :untouched, turn: Size = 0 }
+// A turn is higher for a later note.
+pub data Interest {
+  level: Level = :untouched,
+  turn: Size = 0,
+  cover_turn: Size = 0,  // Of the latest played note that this recording covers in the spread.
+}
 
 pub type Interests { by_note: Map<Note, Interest> = Map(), turn: Size = 0 }
 
@@ -20,15 +24,15 @@ pub fn Interests.play(edit self, played: Note, spread: Spread) {
   require spread.keyboard.has(played)
 
   @turn += 1
-  @by_note[played] = Interest { level: :played, turn: @turn }
-
-  // The recording that covers the note counts as near, since it's the first that will sound it.
-  cover = spread.cover(played)
+  @by_note[played] = Interest { ..@get(played), level: :played, turn: @turn }
   for note in spread.keyboard.notes() {
-    if (note == cover or is_near(note, played)) and @get(note).level is not :played {
-      @by_note[note] = Interest { level: :near, turn: @turn }
+    if is_near(note, played) and @get(note).level is not :played {
+      @by_note[note] = Interest { ..@get(note), level: :near, turn: @turn }
     }
   }
+
+  cover = spread.cover(played)
+  @by_note[cover] = Interest { ..@get(cover), cover_turn: @turn }
 }
 
 fn is_near(a: Note, b: Note) -> Bool {

@@ -18,7 +18,7 @@ type Stage =
 // These compare field by field, and the least is sent first.
 data Priority {
   stage: Int,
-  depth: Int,  // Tails grow evenly, and strengths are filled in from coarse to fine.
+  depth: Int,  // Played notes are covered first, tails grow evenly, and strengths get ever finer.
   age: Int,    // This is less for a note that was played later.
   from_middle_c: Int,
 }
@@ -70,7 +70,8 @@ pub spec fn lacks_spread_beginning(download: Download, note: Note) -> Bool {
 fn priority_of(note: Note, progress: Progress, spread: Spread, interest: Interest) -> Priority {
   stage = stage_of(progress.is_beginning_sent(), spread.has(note), interest.level)
   depth = match stage {
-    :spread_beginning | :played_beginning | :near_beginning => 0
+    :spread_beginning => -interest.cover_turn
+    :played_beginning | :near_beginning => 0
     :other_beginning => halvings_to_reach(note, spread.keyboard)
     :played_tail | :other_tail => progress.sent
   }

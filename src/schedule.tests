@@ -143,12 +143,12 @@ fn rank(note: Note, sent: Int, plays: [Note]) -> (Int, Int, Int, Int) {
   covers = note.strength == 4 and covering_key(note.key) == note.key
   played = plays.find_last_where(play => play == note)
   near = plays.find_last_where(
-    play => (covers and covering_key(play.key) == note.key)
-      or ((play.key - note.key).abs() <= 2 and (play.strength - note.strength).abs() <= 1)
+    play => (play.key - note.key).abs() <= 2 and (play.strength - note.strength).abs() <= 1
   )
+  covered = plays.find_last_where(play => covering_key(play.key) == note.key)
 
   (group, depth) = match (sent < 2, played, near) {
-    (true, _, _) if covers => (1, 0)
+    (true, _, _) if covers => (1, -(covered else -1))
     (true, some(_), _) => (2, 0)
     (true, none, some(_)) => (3, 0)
     (false, some(_), _) => (4, sent)
