@@ -1,0 +1,66 @@
+#!/usr/bin/env python3
+"""Fills a server that has little memory. Every client that it lets in can then play every note,
+and resume with the whole piano."""
+import hashlib
+import os
+import socket
+import subprocess
+import wave
+from pathlib import Path
+
+PORT = int(os.environ["PORT"])
+
+
+def make_piano(folder, keys, strengths):
+    """Returns the lines of a client that has all of it, and plays all of it."""
+    folder.mkdir()
+    lines = []
+    for key in range(keys):
+        for strength in range(1, strengths + 1):
+            path = folder / f"{key}-{strength}.wav"
+            with wave.open(str(path), "wb") as file:
+                file.setparams((1, 1, 100, 0, "NONE", ""))
+                file.writeframes(bytes(100))
+            digest = hashlib.sha256(path.read_bytes()).hexdigest()
+            lines.append(f"got {key} {strength} 144 {digest}\nplay {key} {strength}\n")
+    return "".join(lines).encode()
+
+
+def send(client, lines):
+    client.write(lines)
+    client.flush()
+
+
+def fill():
+    crowd = []
+    for _ in range(500):
+        with socket.create_connection(("127.0.0.1", PORT), timeout=30) as connection:
+            client = connection.makefile("rwb")
+        send(client, b"play 0 1\n")
+        if (line := client.readline()) != b"ok\n":
+            break
+        crowd.append(client)
+    assert crowd and line.startswith(b"error full "), (len(crowd), line)
+    return crowd
+
+
+def check(keys, strengths):
+    folder = Path(f"piano-{keys}-{strengths}")
+    lines = make_piano(folder, keys, strengths)
+    options = [f"--listen=127.0.0.1:{PORT}", f"--piano={folder}", "--piece-bytes=4096"]
+    with subprocess.Popen(
+        [os.environ["PROGRAM"], *options],
+        stdout=subprocess.PIPE,
+        env=os.environ | {"STET_MEMORY": "32M"},
+    ) as server:
+        try:
+            assert server.stdout.readline().startswith(b"listening")
+            for client in fill():
+                send(client, lines + b"start\nnext\n")
+                while (line := client.readline()) != b"complete\n":
+                    assert line, f"a client of {folder} was dropped"
+        finally:
+            server.terminate()
+
+
+check(88, 12)
