@@ -63,4 +63,6 @@ def check(keys, strengths):
             server.terminate()
 
 
-check(88, 12)
+# A client's tables grow in steps, so its memory for each note depends on how many there are.
+for strengths in (1, 3, 6, 8, 10, 12, 16, 24, 48, 96):
+    check(88, strengths)
