@@ -10,7 +10,8 @@ import ./session { Session }
 // What every connection is served from. It never changes.
 pub data Piano { folder: Path, library: Library, max_shift: Semitones }
 
-const memory_per_note = 256
+// A session's tables and its longest reply, when the tables have just doubled. See test/memory.py.
+const memory_per_note = 512
 
 pub fn options(piano: Piano) -> listener.Options {
   memory =
