@@ -28,6 +28,7 @@ rm copy/21-1.wav
 truncate -s 60000 copy/22-1.wav
 printf damage | dd of=copy/23-1.wav bs=1 seek=100 conv=notrunc 2>/dev/null
 printf damage | dd of=copy/24-1.wav bs=1 seek=50000 conv=notrunc 2>/dev/null
+printf damage >>copy/25-1.wav
 python3 "$demo/fetch.py" "127.0.0.1:$PORT" copy 24-1 >events
 diff -r piano copy
 diff - events <<END
