@@ -5,6 +5,7 @@ Downloads a piano into FOLDER, keeping what's already there and intact. It repor
 given notes as played, and prints each change to what they would sound.
 """
 import hashlib
+import os
 import socket
 import sys
 from pathlib import Path
@@ -56,6 +57,8 @@ class Client:
         for _, (key, strength, size, beginning) in catalog:
             note = key, strength
             held = self.path(note).stat().st_size if self.path(note).exists() else 0
+            if held > size:
+                os.truncate(self.path(note), size)
             held = size if held >= size else held - held % piece_size
             # The beginning is reported by itself too, in case the tail is damaged.
             for prefix in sorted({min(beginning, held), held} - {0}):
