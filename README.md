@@ -86,6 +86,7 @@ These hold of the lines that a connection is sent, whatever commands the client 
   a real piece never gets an `error`.
 - After `start`, `next` chooses a piece for as long as any is unsent, and skips none that's
   unverified. If a recording's first unverified piece is reported damaged, sending goes back to it.
+- The piece that's chosen is sent under its own key, strength, offset and size, with that many bytes.
 - No other piece is chosen while part of a beginning in the spread is unsent, and once those
   beginnings are verified, every note sounds.
 
@@ -100,8 +101,8 @@ And of the rest:
 ### Where the proofs stop
 
 - They begin with a parsed command, and end with the bytes that are handed to the connection. They
-  cover the spelling of `map`, `playable`, `damaged`, `wait`, `complete` and `ok`, but not the reply
-  to `hello`, a piece's header and bytes, or an `error` line.
+  cover the spelling of `map`, `playable`, `piece`, `damaged`, `wait`, `complete` and `ok`, but not
+  the reply to `hello` or an `error` line. Of a piece's bytes, they say only that the CRC was checked.
 - They're about one connection. Across a reconnection, the client has to report its beginnings.
 - The one about a file supposes that nothing changes it while the server starts, and takes the
   sound's position and rate as they were found in its header. That `--beginning` and `--piece-bytes`
@@ -114,7 +115,7 @@ And of the rest:
 ## What's only tested
 
 - Finding the files, matching each to its note, reading WAV headers, and refusing a broken piano.
-- Parsing options and commands, the reply to `hello`, and putting a piece's bytes on the wire.
+- Parsing options and commands, the reply to `hello`, and reading a piece from the right place.
 - The rest of the order, and how playing steers it, against a plain model of the list above.
 - That downloads finish despite damage and reconnections. The test's client checks each line against
   SPEC.md's rules, and its map is compared with a plain model after every reply.

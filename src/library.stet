@@ -100,6 +100,8 @@ fn read_recording(file: io.File, piece_size: PieceSize, beginning: Duration) -> 
 // Fails if the piece isn't as it was when the library was loaded. A client could never verify it,
 // and would ask for it forever.
 pub fn read_piece(folder: Path, note: Note, piece: Piece) -> List<u8> {
+  claim if succeeds { result.size == piece.size and piece.matches(result) }
+
   contents = io.open("{folder}/{file_name(note)}").read_exact(piece.offset, piece.size)
   match take contents {
     some(bytes) if piece.matches(bytes) => bytes

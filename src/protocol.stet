@@ -65,7 +65,15 @@ pub fn catalog(library: Library) -> Text {
 }
 
 pub fn piece_message(note: Note, piece: Piece, bytes: [u8]) -> List<u8> {
-  concat(["piece {words(note)} {piece.offset} {piece.size}\n", bytes])
+  claim if bytes.size == piece.size and piece.matches(bytes) { brings(result, note, piece) }
+
+  concat([piece_header(note, piece), "\n", bytes])
+}
+
+fn piece_header(note: Note, piece: Piece) -> Text {
+  claim announces(result.bytes, note, piece)
+
+  "piece {words(note)} {piece.offset} {piece.size}"
 }
 
 pub fn write_lines(lines: [Line]) -> Text {
@@ -121,6 +129,24 @@ spec fn says(text: [u8], line: Line) -> Bool {
     :complete => text == "complete"
     :ok => text == "ok"
   }
+}
+
+// One line that announces the piece, and then bytes that have its size and its CRC.
+pub spec fn brings(message: [u8], note: Note, piece: Piece) -> Bool {
+  start = message.size - piece.size
+  start > 0
+    and announces(message[..start - 1], note, piece)
+    and message[start - 1] == '\n'
+    and piece.matches(message[start..])
+}
+
+spec fn announces(text: [u8], note: Note, piece: Piece) -> Bool {
+  not text.has('\n')
+    and text.parts(' ') is [name, key, strength, offset, size]
+    and name == "piece"
+    and names(key, strength, note)
+    and parsed_int(offset) == piece.offset
+    and parsed_int(size) == piece.size
 }
 
 spec fn names(key: [u8], strength: [u8], note: Note) -> Bool {

@@ -61,7 +61,11 @@ fn reply_to(line: [u8], edit session: Session, piano: Piano) -> List<u8> fails R
   claim Session.answer.calls.size <= 1
   claim if succeeds {
     any Session.answer returned reply {
-      if reply is :lines(lines) { protocol.reads_as(result, lines) }
+      match reply {
+        :catalog => true
+        :lines(lines) => protocol.reads_as(result, lines)
+        :piece(note, piece) => protocol.brings(result, note, piece)
+      }
     }
   }
 
