@@ -83,7 +83,8 @@ These hold of the lines that a connection is sent, whatever commands the client 
 - Pieces count as verified only when a hash of the client's that covers them has matched the
   server's. A match is enough, until sending has gone back in that recording. After that, it counts
   exactly when it's for the first unverified piece, and that piece has been sent again. A report of
-  a real piece never gets an `error`.
+  a real piece never gets an `error`. It gets `ok` if it's right and the piece is verified, and
+  otherwise `damaged` with the size that is.
 - After `start`, `next` chooses a piece for as long as any is unsent, and skips none that's
   unverified. If a recording's first unverified piece is reported damaged, sending goes back to it.
 - The piece that's chosen is sent under its own key, strength, offset and size, with that many bytes.
@@ -119,7 +120,7 @@ And of the rest:
 - The rest of the order, and how playing steers it, against a plain model of the list above.
 - That downloads finish despite damage and reconnections. The test's client checks each line against
   SPEC.md's rules, and its map is compared with a plain model after every reply.
-- The error codes, the size in `damaged`, a full server, idle clients and shutting down.
+- The error codes, a full server, idle clients and shutting down.
 - Several clients at once, and the largest keyboard.
 
 ## What's checked at run time

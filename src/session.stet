@@ -180,11 +180,31 @@ pub fn Session.answer(edit self, command: Command) -> Reply fails Refusal {
     }
   }
 
-  // After `start`, `next` brings a piece for as long as any is unsent.
+  // The client hears `ok` only of a report that's right and has counted. Of any other it hears
+  // `damaged`, and how much of the file it can keep.
+  claim if succeeds
+      and command is :got(note, size, digest)
+      and recording_of(@download, note) is some(recording) {
+    verified = verified_pieces(@download, note)
+    kept = if piece_of(@download, note, verified - 1) is some(last) { last.end() } else { 0 }
+    every at, piece in recording.pieces {
+      if piece.end() == size {
+        if piece.digest == digest and at < verified {
+          lines_of(result) is [.., :ok]
+        } else {
+          lines_of(result) == [:damaged(note, kept)]
+        }
+      }
+    }
+  }
+
+  // After `start`, `next` brings a piece for as long as any is unsent, and then `wait` or
+  // `complete`.
   claim if command is :next and @phase is not :resuming {
     succeeds
       and (result is :piece(_, _))
         == any _, progress in old @download.progress { not progress.is_all_sent() }
+      and (result is :piece(_, _) or lines_of(result) is [:wait | :complete])
   }
 
   // That's its recording's first unsent piece, and nothing goes ahead of the spread's beginnings.
