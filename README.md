@@ -104,7 +104,8 @@ And of the rest:
 - They begin with a parsed command, and end with the bytes that are handed to the connection. They
   cover the spelling of `map`, `playable`, `piece`, `damaged`, `wait`, `complete` and `ok`, but not
   the reply to `hello` or an `error` line. Of a piece's bytes, they say only that the CRC was checked.
-- They're about one connection. Across a reconnection, the client has to report its beginnings.
+- They're about one connection, and that its loop carries each command's changes on to the next is
+  only tested. Across a reconnection, the client has to report its beginnings.
 - The one about a file supposes that nothing changes it while the server starts, and takes the
   sound's position and rate as they were found in its header. That `--beginning` and `--piece-bytes`
   reach it is only tested.
@@ -118,10 +119,11 @@ And of the rest:
 - Finding the files, matching each to its note, reading WAV headers, and refusing a broken piano.
 - Parsing options and commands, the reply to `hello`, and reading a piece from the right place.
 - The rest of the order, and how playing steers it, against a plain model of the list above.
-- That downloads finish despite damage and reconnections. The test's client checks each line against
-  SPEC.md's rules, and its map is compared with a plain model after every reply.
+- That downloads finish despite damaged pieces, damaged hashes and reconnections. The test's client
+  checks each line against SPEC.md's rules, and its map is compared with a plain model after every
+  reply.
 - The error codes, a full server, idle clients and shutting down.
-- Several clients at once, and the largest keyboard.
+- Several clients at once, the largest keyboard, and that those who are let in fit in memory.
 
 ## What's checked at run time
 
