@@ -13,21 +13,33 @@ const arguments: [Str] = [
   "--listen", "127.0.0.1:8090", "--piano", "piano", "--piece-bytes", "40", "--beginning", "200ms",
 ]
 
+fn write_piano(highest: Int, strengths: Int) {
+  for key in 60..=highest {
+    for strength in 1..=strengths {
+      write_file("piano/{key}-{strength}.wav", wav_file(key, strength))
+    }
+  }
+}
+
 // Runs `scenario` on a disk that has a piano with the keys 60 to 65, at three strengths.
 fn with_piano(scenario: fn()) {
   scenarios.run(main, autostart: false, settings: arguments, () => {
-    for key in 60..=65 {
-      for strength in 1..=3 {
-        write_file("piano/{key}-{strength}.wav", wav_file(key, strength))
-      }
-    }
-
+    write_piano(65, 3)
     scenario()
   })
 }
 
 fn with_server(scenario: fn()) {
   with_piano(() => {
+    start([])
+    scenario()
+  })
+}
+
+// Runs `scenario` against a server whose piano has the keys 60 to 66, at this many strengths.
+fn with_strengths(strengths: Int, scenario: fn()) {
+  scenarios.run(main, autostart: false, settings: arguments, () => {
+    write_piano(66, strengths)
     start([])
     scenario()
   })
@@ -172,6 +184,15 @@ test "one verified beginning makes this whole keyboard playable" with scenarios 
     expect send("a", got(63, 2, 80)) == map + "playable\nok\n"
     expect send("a", got(63, 1, 80))
       == List.filled_by(6, i => "map {60 + i} 1 63 1\n").join("") + "ok\n"
+  })
+}
+
+test "a loud note doesn't move to the softest recording for the sake of a semitone" with scenarios {
+  with_strengths(16, () => {
+    _ = send("a", "start\n" + got(66, 8, 80))
+    reply = send("a", got(61, 1, 80))
+    expect not reply.contains("map 63 16 ") and not reply.contains("map 63 6 ")
+    for note in ["63 1", "60 16", "63 5"] { expect reply.contains("map {note} 61 1\n") }
   })
 }
 
