@@ -30,7 +30,8 @@ pub type Download { pub readonly progress: Map<Note, Progress>, pub readonly map
     @map.playable.has(note) == (@progress.get(note) is some(progress) and progress.is_playable())
   }
   claim every method {
-    stand_ins.is_no_worse(old @map.sources, @map.sources) and @map.max_shift == old @map.max_shift
+    stand_ins.is_no_worse(@map.keyboard, old @map.sources, @map.sources)
+      and @map.max_shift == old @map.max_shift
   }
   // Reports are always checked against the recordings that the download began with.
   claim every method {

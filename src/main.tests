@@ -302,7 +302,7 @@ test "clients that download at once each get the whole piano" with scenarios {
   with_server(() => {
     catalog = send("a", "hello\n")
     players = simulate(only: [], () => tasks.map_index(3, i => {
-      var player = Player { notes: 18, max_shift: 3, damages_next_piece: i == 1 }
+      var player = Player { notes: 18, strengths: 3, max_shift: 3, damages_next_piece: i == 1 }
       download("client-{i}", edit player, catalog)
       player
     }))

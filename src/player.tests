@@ -7,6 +7,7 @@ import ./samples { wav_file }
 // A note is a key and a strength.
 pub data Player {
   notes: Int,  // How many the piano has.
+  strengths: Int,
   max_shift: Int,
   files: Map<(Int, Int), List<u8>> = Map(),
   map: Map<(Int, Int), (Int, Int)> = Map(),
@@ -69,13 +70,17 @@ fn report(note: (Int, Int), file: [u8]) -> Text {
 fn Player.remap(edit self, note: (Int, Int), source: (Int, Int)) {
   expect @files.get(source) is some(file)
     and file.starts_with(wav_file(source.0, source.1)[..beginning_size])
-  expect distance(note, source).0 <= @max_shift
-  if @map.get(note) is some(was) { expect distance(note, source) <= distance(note, was) }
+  expect (source.0 - note.0).abs() <= @max_shift
+  if @map.get(note) is some(was) { expect @mismatch(note, source) <= @mismatch(note, was) }
   @map[note] = source
   @announced.add(note)
 }
 
-fn distance(a: (Int, Int), b: (Int, Int)) -> (Int, Int) { ((a.0 - b.0).abs(), (a.1 - b.1).abs()) }
+// The distance, times the number of strengths, and then the shift. Less is better.
+pub fn Player.mismatch(self, note: (Int, Int), source: (Int, Int)) -> (Int, Int) {
+  shift = (source.0 - note.0).abs()
+  (shift * @strengths + (source.1 - note.1).abs() * 16, shift)
+}
 
 // Returns the first lines of a new connection. Each beginning is reported by itself too, so that
 // damage in its tail doesn't cost it its place in the map.

@@ -1,13 +1,13 @@
 // Works out the reply to each of one client's commands, without touching the network or the disk.
 import ./download { Download, has_gone_back, recording_of, sent_pieces, verified_pieces }
 import ./interests { Interests }
-import ./keyboard { Note, Semitones }
+import ./keyboard { Keyboard, Note, Semitones }
 import ./library { Library }
 import ./protocol { Command, Line, Refusal }
 import ./recording { Digest, Piece }
 import ./schedule { lacks_spread_beginning }
 import ./spread { Spread }
-import ./stand_ins { StandIns }
+import ./stand_ins { StandIns, is_as_good }
 
 pub type Session {
   download: Download,
@@ -15,6 +15,7 @@ pub type Session {
   phase: Phase = :resuming,
 }
   claim @phase is :resuming or (@phase is :playable) == is_all_sounding(@download.map)
+  claim every method { @download.map.keyboard == old @download.map.keyboard }
   claim every method {
     @download.map.max_shift == old @download.map.max_shift and every note: Note {
       recording_of(@download, note) == recording_of(old @download, note)
@@ -63,15 +64,15 @@ spec fn last_source(lines: [Line], note: Note) -> Note? {
   last_source(lines[..lines.size - 1], note)
 }
 
-spec fn is_no_worse(note: Note, before: Note?, now: Note) -> Bool {
+spec fn is_no_worse(keyboard: Keyboard, note: Note, before: Note?, now: Note) -> Bool {
   was = before else return true
-  ((now.key - note.key).abs(), (now.strength - note.strength).abs())
-    <= ((was.key - note.key).abs(), (was.strength - note.strength).abs())
+  is_as_good(keyboard, note, now, was)
 }
 
 pub fn Session.new(library: Library, max_shift: Semitones) -> Session {
   claim every note: Note { result.told(note) is none }
   claim result.download.map.max_shift == max_shift
+  claim result.download.map.keyboard == library.keyboard
   claim every note: Note {
     recording_of(result.download, note) == library.recordings.get(note)
       and verified_pieces(result.download, note) == 0
@@ -107,7 +108,7 @@ pub fn Session.answer(edit self, command: Command) -> Reply fails Refusal {
         recording_of(@download, source) is some(recording)
           and verified_pieces(@download, source) >= recording.beginning_pieces
           and (source.key - note.key).abs() <= old @download.map.max_shift
-          and is_no_worse(note, (old self).told(note), source)
+          and is_no_worse(@download.map.keyboard, note, (old self).told(note), source)
           and @told(note) == source
       }
     }

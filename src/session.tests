@@ -28,10 +28,10 @@ fn Model.hear(edit self, command: Command) {
   }
 }
 
-fn Model.source(self, key: Int, strength: Int, max_shift: Int) -> (Int, Int)? {
+fn Model.source(self, note: (Int, Int), player: Player) -> (Int, Int)? {
   if not @has_started { return none }
-  in_reach = @beginnings.keys().filter(from => (from.0 - key).abs() <= max_shift)
-  in_reach.min_by(from => ((from.0 - key).abs(), (from.1 - strength).abs(), -from.0, from.1))
+  in_reach = @beginnings.keys().filter(from => (from.0 - note.0).abs() <= player.max_shift)
+  in_reach.min_by(from => (player.mismatch(note, from), -from.0, from.1))
 }
 
 // A session and its client, with no network between them.
@@ -42,7 +42,7 @@ fn Link.new(max_shift: Semitones) -> Link {
   var link = Link {
     library,
     session: Session(library, max_shift),
-    player: Player { notes: 10, max_shift },
+    player: Player { notes: 10, strengths: 2, max_shift },
   }
 
   link.send("start\n")
@@ -71,7 +71,7 @@ fn Link.expect_map_of_model(self) {
     for strength in 1..=2 {
       note = (key, strength)
       source = if @player.announced.has(note) { @player.map.get(note) } else { none }
-      expect source == @model.source(key, strength, @player.max_shift)
+      expect source == @model.source(note, @player)
     }
   }
 }

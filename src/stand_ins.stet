@@ -14,19 +14,33 @@ pub type StandIns {
   claim every note: Note {
     every other in @playable {
       if @keyboard.has(note) and note.pitch_distance(other) <= @max_shift {
-        @sources.get(note) is some(source) and not is_better(note, other, source)
+        @sources.get(note) is some(source)
+          and is_as_good(@keyboard, note, source, other)
+          and if is_as_good(@keyboard, note, other, source) {
+            (-source.key, source.strength) <= (-other.key, other.strength)
+          }
       }
     }
   }
-  claim every method { is_no_worse(old @sources, @sources) }
+  claim every method { is_no_worse(@keyboard, old @sources, @sources) }
 
-// No note has gone silent or is shifted further. At the same shift, none is further in strength.
-pub spec fn is_no_worse(before: Map<Note, Note>, after: Map<Note, Note>) -> Bool {
+// Whether `a` is nearer to the note than `b`, or as near and shifted no further. A semitone counts
+// 1 and a step of strength counts 16 / strengths, so both are multiplied by the strengths here.
+pub spec fn is_as_good(keyboard: Keyboard, note: Note, a: Note, b: Note) -> Bool {
+  extra_shift = (a.key - note.key).abs() - (b.key - note.key).abs()
+  extra_steps = (a.strength - note.strength).abs() - (b.strength - note.strength).abs()
+  extra_distance = extra_shift * keyboard.strengths + extra_steps * 16
+  extra_distance < 0 or (extra_distance == 0 and extra_shift <= 0)
+}
+
+// No note has gone silent or has a worse match.
+pub spec fn is_no_worse(
+  keyboard: Keyboard,
+  before: Map<Note, Note>,
+  after: Map<Note, Note>,
+) -> Bool {
   every note, was in before {
-    after.get(note) is some(now)
-      and (now.key - note.key).abs() <= (was.key - note.key).abs()
-      and ((now.key - note.key).abs() < (was.key - note.key).abs()
-        or (now.strength - note.strength).abs() <= (was.strength - note.strength).abs())
+    after.get(note) is some(now) and is_as_good(keyboard, note, now, was)
   }
 }
 
@@ -34,7 +48,7 @@ pub spec fn is_no_worse(before: Map<Note, Note>, after: Map<Note, Note>) -> Bool
 pub proof fn resuming_is_no_worse(before: StandIns, after: StandIns) {
   require after.keyboard == before.keyboard and after.max_shift >= before.max_shift
   require every recording in before.playable { after.playable.has(recording) }
-  claim is_no_worse(before.sources, after.sources)
+  claim is_no_worse(before.keyboard, before.sources, after.sources)
 }
 
 // Pitch matters most, and then strength. A tie goes to the higher and then the softer recording,
