@@ -196,6 +196,27 @@ test "a loud note doesn't move to the softest recording for the sake of a semito
   })
 }
 
+test "a loud note moves to a further key for a nearer strength" with scenarios {
+  with_strengths(16, () => {
+    _ = send("a", "start\n" + got(61, 1, 80))
+    reply = send("a", got(66, 8, 80))
+    for note in ["63 16", "63 6"] { expect reply.contains("map {note} 66 8\n") }
+    expect not reply.contains("map 63 5 ")
+  })
+}
+
+test "the map is the same in either order of arrival, and for a client that resumes"
+    with scenarios {
+  with_strengths(16, () => {
+    _ = send("a", "start\n" + got(66, 8, 80) + got(61, 1, 80))
+    _ = send("b", "start\n" + got(61, 1, 80) + got(66, 8, 80))
+    map = send("a", "start\n").trim_suffix("ok\n")
+    expect map.count("map") == 7 * 16
+    expect send("b", "start\n") == map + "ok\n"
+    expect send("c", got(61, 1, 80) + got(66, 8, 80) + "start\n") == "ok\nok\n{map}playable\nok\n"
+  })
+}
+
 test "a played note steers only its own musician's download" with scenarios {
   with_server(() => {
     for connection in ["a", "b"] { _ = send(connection, "start\nnext\nnext\n") }

@@ -51,11 +51,20 @@ pub proof fn resuming_is_no_worse(before: StandIns, after: StandIns) {
   claim is_no_worse(before.keyboard, before.sources, after.sources)
 }
 
-// Pitch matters most, and then strength. A tie goes to the higher and then the softer recording,
-// since a note that's too mellow stands out less than one that's too bright.
-fn is_better(note: Note, a: Note, b: Note) -> Bool {
-  (note.pitch_distance(a), note.strength_distance(a), -a.key, a.strength)
-    < (note.pitch_distance(b), note.strength_distance(b), -b.key, b.strength)
+// The nearer is better, and then the less shifted. A tie goes to the higher and then the softer
+// recording, since a note that's too mellow stands out less than one that's too bright.
+fn is_better(keyboard: Keyboard, note: Note, a: Note, b: Note) -> Bool {
+  (scaled_distance(keyboard, note, a), note.pitch_distance(a), -a.key, a.strength)
+    < (scaled_distance(keyboard, note, b), note.pitch_distance(b), -b.key, b.strength)
+}
+
+// A piano's strengths divide this many semitones of distance among them.
+const strength_span = 16
+
+// The distance in semitones, times the number of strengths, so that nothing is rounded.
+fn scaled_distance(keyboard: Keyboard, note: Note, recording: Note) -> Int {
+  note.pitch_distance(recording) * keyboard.strengths
+    + note.strength_distance(recording) * strength_span
 }
 
 pub fn StandIns.new(keyboard: Keyboard, max_shift: Semitones) -> StandIns {
@@ -86,7 +95,7 @@ pub fn StandIns.add(edit self, recording: Note) -> List<Note> {
 
 fn StandIns.would_improve(self, note: Note, recording: Note) -> Bool {
   if note.pitch_distance(recording) > @max_shift { return false }
-  is_better(note, recording, @sources.get(note) else return true)
+  is_better(@keyboard, note, recording, @sources.get(note) else return true)
 }
 
 pub fn StandIns.covers_keyboard(self) -> Bool { @keyboard.notes().all(note => @sources.has(note)) }
