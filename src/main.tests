@@ -6,7 +6,7 @@ import server/scenarios {
   checkpoint, kill, remove_file, send_sigterm, start, write_bytes, write_bytes_until, write_file,
 }
 import ./player { Player }
-import ./samples { chunk, format_chunk, wav_file, wav_of }
+import ./samples { chunk, format_chunk, saying, wav_file, wav_of }
 
 // Each recording has four pieces, and the first two are its beginning.
 const arguments: [Str] = [
@@ -170,6 +170,32 @@ test "a recording is sent whole, with the chunks that follow its sound" with sce
 
     expect send("a", report(60, 1, file[..200]) + "next\n").ends_with("ok\nwait\n")
     expect send("a", report(60, 1, file) + "next\n") == "ok\ncomplete\n"
+  })
+}
+
+// The first `size` bytes of a file that has 44 of header, then its sound, then 68 of loop points.
+fn looped_file(sound_size: Int, size: Int) -> List<u8> {
+  sound = chunk("data", "x".repeat(sound_size))
+  wav_of(format_chunk(100) + sound + chunk("smpl", "0123456789".repeat(6)))[..size]
+}
+
+test "a whole file whose header overstates its size is served as it is" with scenarios {
+  (sound_size, size, says) =
+    each((8001, 8045, 8038), (8001, 8045, 8046), (8000, 8044, 8044), (8000, 8112, 8112))
+  file = saying(says, looped_file(sound_size, size))
+  scenarios.run(main, settings: arguments[..4], files: [("piano/60-1.wav", file)], () => {
+    expect send("a", "hello\n") == "piano 60 60 1 65536\nrecording 60 1 {size} {size}\nok\n"
+    begin("a")
+    expect write_bytes("a", "next\n", 1s).bytes() == concat(["piece 60 1 0 {size}\n", file])
+    expect send("a", report(60, 1, file) + "next\n") == "map 60 1 60 1\nplayable\nok\ncomplete\n"
+  })
+}
+
+test "a file that's 9 bytes short, or has lost sound or loop points, is refused" with scenarios {
+  (size, says) = each((8044, 8045), (8043, 8036), (8108, 8104), (8044, 8104))
+  with_piano(() => {
+    write_file("piano/61-1.wav", saying(says, looped_file(8000, size)))
+    expect_no_start("is cut short")
   })
 }
 

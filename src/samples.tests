@@ -16,6 +16,11 @@ pub fn format_chunk(bytes_per_second: u32) -> List<u8> {
 
 pub fn wav_of(chunks: [u8]) -> List<u8> { chunk("RIFF", concat(["WAVE", chunks])) }
 
+// The file, with another number after `RIFF`.
+pub fn saying(size: Int, file: [u8]) -> List<u8> {
+  concat(["RIFF", u32(size).le_bytes(), file[8..]])
+}
+
 // A file of 144 bytes that differs for each note: 44 of header, and then one second of sound.
 pub fn wav_file(key: Int, strength: Int) -> List<u8> {
   sound = List.filled_by(50, i => "{i}:{key}/{strength} ").join("")
