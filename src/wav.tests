@@ -1,4 +1,4 @@
-import ./samples { chunk, format_chunk, wav_file, wav_of }
+import ./samples { chunk, format_chunk, saying, wav_file, wav_of }
 
 fn sound_in(file: [u8]) -> Sound {
   find_sound((offset, size) => copy (try file.slice(offset, offset + size)))
@@ -48,6 +48,46 @@ test "a file that's cut anywhere is refused, even after its sound" {
 test "a chunk that's cut short is refused, even if the file's header doesn't count the rest" {
   chunks = format_chunk(100) + chunk("data", "lala")
   expect sound_in(wav_of(chunks[..each(12, 34)])) fails :cut_short
+}
+
+type Contents = List<u8> where it.size <= 12
+type Chunks = List<Contents> where it.size <= 3
+
+test "a header may overstate a file by 8 bytes and its last padding, if no chunk is cut" (
+  before: Chunks,
+  sound: Contents,
+  after: Chunks,
+) {
+  head = format_chunk(100) + before.flat_map(contents => chunk("bext", contents))
+  expected = Sound { start: 12 + head.size + 8, size: u32(sound.size + 1), bytes_per_second: 100 }
+  var whole = wav_of(head + chunk("data", concat([sound, "x"])))
+
+  // Where the sound and each later chunk end, without their padding.
+  var ends: List<Int> = [expected.start + expected.size]
+  for contents in after {
+    ends.push(whole.size + 8 + contents.size)
+    whole += chunk("smpl", contents)
+  }
+
+  for size in expected.start..=whole.size {
+    for stated in size - 1..=whole.size + 10 {
+      file = saying(stated - 8, whole[..size])
+      is_whole = ends.any(end => end <= size <= end + end % 2 and stated <= end + end % 2 + 8)
+      if is_whole or (stated <= size and ends[0] <= size) {
+        expect sound_in(file) == expected
+      } else {
+        expect sound_in(file) fails :cut_short
+      }
+    }
+  }
+}
+
+test "a file that stops in its loop points is refused, even if what's left looks like chunks" {
+  loop_points = chunk("smpl", each(List.filled(60, u8(0)), chunk("JUNK", "") + chunk("JUNK", "")))
+  sound = chunk("data", "lal")[..each(11, 12)]  // Some writers leave out all padding.
+  file =
+    saying(4 + 24 + sound.size + loop_points.size, wav_of(format_chunk(100))) + sound + loop_points
+  expect sound_in(file[..file.size - each(1..loop_points.size)]) fails :cut_short
 }
 
 test "bytes beyond the size in a file's header do no harm" {
