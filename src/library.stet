@@ -77,9 +77,9 @@ fn read_recording(file: io.File, piece_size: PieceSize, beginning: Duration) -> 
     }
   }
 
-  sound = wav.find_sound((offset, size) => file.read_exact(offset, size))
   file_size = file.size()
-  if file_size < sound.start + sound.size { fail wav.Error.cut_short }  // It has just shrunk.
+  sound = wav.find_sound(file_size, (offset, size) => file.read_exact(offset, size))
+  if file_size < sound.start + sound.size { fail wav.Error.cut_short }  // It's still growing.
 
   var builder = Builder(), offset = 0
   while offset < file_size {

@@ -13,21 +13,23 @@ pub data Sound { start: Size, size: u32, bytes_per_second: u32 }
 const file_header_size = 12
 const chunk_header_size = 8
 const format_size = 16
+const max_overstatement = 8  // Some headers give the size of the whole file, and not of the rest.
 
 // `bytes_at(offset, size)` reads part of the file, or returns none if the file ends first.
-pub fn find_sound<E>(bytes_at: fn(Int, Int) -> List<u8>? fails E) -> Sound fails E | Error {
+pub fn find_sound<E>(file_size: Size, bytes_at: fn(Int, Int) -> List<u8>? fails E) -> Sound
+    fails E | Error {
   header = bytes_at(0, file_header_size) else fail Error.not_wav
   if not header.starts_with("RIFF") or not header.ends_with("WAVE") { fail Error.not_wav }
 
   // A file that has all of its sound may still have lost what follows, such as its loop points.
-  stated_size = chunk_header_size + Int(header.le32(4) else panic("a file's header has its size"))
-  if bytes_at(stated_size - 1, 1) is none { fail Error.cut_short }
+  stated_size = chunk_end(0, header)
+  if is_cut_short(file_size, stated_size, bytes_at) { fail Error.cut_short }
 
   var offset = file_header_size
   var rate: u32? = none
   loop {
     chunk = bytes_at(offset, chunk_header_size) else fail Error.no_sound
-    size = chunk.le32(4) else panic("a chunk's header has its size")
+    size = chunk_size(chunk)
     start = offset + chunk_header_size
     if chunk.starts_with("fmt ") and size >= format_size {
       rate = (bytes_at(start, format_size) else fail Error.cut_short).le32(8)
@@ -42,6 +44,36 @@ pub fn find_sound<E>(bytes_at: fn(Int, Int) -> List<u8>? fails E) -> Sound fails
     offset = start + Int(size).round_up(2)  // Chunks are padded to an even size.
   }
 }
+
+// A file may be a little shorter than its header says, if it ends just where a whole chunk does.
+// That chunk's padding counts, even if it was never written.
+fn is_cut_short<E>(
+  file_size: Size,
+  stated_size: Int,
+  bytes_at: fn(Int, Int) -> List<u8>? fails E,
+) -> Bool fails E {
+  if file_size >= stated_size { return false }
+  if stated_size - file_size.round_up(2) > max_overstatement { return true }
+
+  var offset = file_header_size
+  loop {
+    end = chunk_end(offset, bytes_at(offset, chunk_header_size) else return true)
+    offset = end.round_up(2)
+    if offset >= file_size { return end > file_size }
+
+    // If a chunk starts where padding belongs, going on a byte late could take its contents for
+    // whole chunks.
+    if end < offset
+        and bytes_at(end, chunk_header_size) is some(early)
+        and early[0].is_letter()
+        and chunk_end(end, early) <= stated_size {
+      return true
+    }
+  }
+}
+
+fn chunk_end(offset: Int, header: [u8]) -> Int { offset + chunk_header_size + chunk_size(header) }
+fn chunk_size(header: [u8]) -> u32 { header.le32(4) else panic("a chunk's header has its size") }
 
 // Returns how much of the file a player needs, to play the sound for this long.
 pub fn Sound.bytes_to_play(self, time: Duration) -> Int {

@@ -1,7 +1,7 @@
 import ./samples { chunk, format_chunk, saying, wav_file, wav_of }
 
 fn sound_in(file: [u8]) -> Sound {
-  find_sound((offset, size) => copy (try file.slice(offset, offset + size)))
+  find_sound(file.size, (offset, size) => copy (try file.slice(offset, offset + size)))
 }
 
 test "a beginning is the header and the first moments of sound" {
@@ -88,6 +88,13 @@ test "a file that stops in its loop points is refused, even if what's left looks
   file =
     saying(4 + 24 + sound.size + loop_points.size, wav_of(format_chunk(100))) + sound + loop_points
   expect sound_in(file[..file.size - each(1..loop_points.size)]) fails :cut_short
+}
+
+test "the padding between chunks may be any byte, but an overstated file has to have it" {
+  var file = wav_of(format_chunk(100) + chunk("data", "lal") + chunk("smpl", "loop points!"))
+  file[47] = u8(each(0..256))
+  expect sound_in(saying(file.size, file)).size == 3
+  expect sound_in(concat([file[..47], file[48..]])) fails :cut_short
 }
 
 test "bytes beyond the size in a file's header do no harm" {
