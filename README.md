@@ -40,6 +40,18 @@ reads all of the files before it listens, which took 17 s for 10 GB, and keeps o
 5. The other beginnings: every key at the middle strength, and then ever finer strengths.
 6. The other tails, growing evenly.
 
+## The stand-ins
+
+A note plays the best of the verified beginnings within `--max-shift`. That limit is on pitch alone.
+
+1. The smaller *distance* is better. Each semitone counts 1, and each step of strength counts 16 ÷ the
+   number of strengths that the piano has. They're added up, and nothing is rounded.
+2. At the same distance, the smaller shift is better.
+3. Between equally good ones, the higher key wins, and then the softer strength.
+
+So a note's match never gets worse. Across a restart of the server, that's only promised if the piano
+and the options are the same.
+
 ## The protocol
 
 The client sends lines of at most 256 bytes, and gets a reply to each, in order. It can send several
@@ -75,8 +87,9 @@ These hold of the lines that a connection is sent, whatever commands the client 
   every `start` gives all of it.
 - A `map` line never names a recording whose beginning is unverified, or one that's shifted beyond
   `--max-shift`.
-- A note never goes silent or is shifted further, and at the same shift its stand-in never gets
-  further in strength. It always has the best of the verified beginnings within reach.
+- A note never goes silent, and never moves to a recording at a greater distance, or to one at the
+  same distance that's shifted further. It always has the best of the verified beginnings within
+  reach, by the three rules above.
 - `playable` comes once, after the `map` line that gives the last silent note a stand-in.
 - `complete` answers `next` exactly when every piece is verified, and by then every note has been
   told to play its own recording.
@@ -96,8 +109,8 @@ And of the rest:
 - A recording's pieces run from the first byte of its file to the last, and each hash is the SHA-256
   of the file up to the end of that piece. Its beginning has at least the time that was asked for,
   or else all of its sound.
-- A map that's rebuilt from at least the same beginnings is no worse, unless `--max-shift` was
-  lowered.
+- A map that's rebuilt from at least the same beginnings is no worse, unless the piano's keys or
+  strengths have changed, or `--max-shift` was lowered.
 
 ### Where the proofs stop
 
@@ -109,14 +122,14 @@ And of the rest:
 - The one about a file supposes that nothing changes it while the server starts, and takes the
   sound's position and rate as they were found in its header. That `--beginning` and `--piece-bytes`
   reach it is only tested.
-- "Best" and "the spread" mean what the code says that they do. That ties go to the higher and the
-  softer, and that the spread is the fewest keys, are only tested.
+- "The spread" means what the code says that it does. That it's the fewest keys is only tested.
 - They don't say that a reply comes, or that a download ends. A guard that failed would end that
   connection.
 
 ## What's only tested
 
 - Finding the files, matching each to its note, reading WAV headers, and refusing a broken piano.
+- Telling a whole file from one that's cut short, at every cut of generated files.
 - Parsing options and commands, the reply to `hello`, and reading a piece from the right place.
 - The rest of the order, and how playing steers it, against a plain model of the list above.
 - That downloads finish despite damaged pieces, damaged hashes and reconnections. The test's client
