@@ -14,6 +14,10 @@ None.
 6. Whatever I play, and whatever is damaged on the way, no piece is left out.
 7. I'm never served a file that's shorter than its header says, and stops partway through its sound
    or its loop points.
+8. While a note that I'm holding is short of sound (see README.md), nothing is sent ahead of it but
+   the spread's beginnings, and pieces for held notes that run out no later.
+9. I'm never told that a voice is cut while it still has verified sound to play, or once I've
+   released it.
 
 ## Other rules
 - The operator sets the allowed pitch distance, and it's 3 semitones otherwise.
@@ -21,7 +25,15 @@ None.
 - Across a restart, a match is only promised to get no worse if the piano and the options are the
   same.
 - The tails of played notes go ahead of the beginnings that are far from anything played.
-- Between equally urgent pieces, the later played goes first, and then the nearer to middle C.
+- Between equally urgent pieces, the later played goes first, and then the nearer to middle C. But
+  between short voices that run out together, the lowest goes first.
+- A voice can be short when all of its sound is sent, if what follows the sound in its file isn't.
+- A voice that has played all of its recording stays held until it's released or replaced.
+- Only `time` cuts a voice, and it goes by what's verified by then. So a voice that ran out is kept
+  if enough sound is verified before the next `time`.
+- Rule 3 is about the map. A voice that's cut falls silent, but its note keeps its stand-in.
+- A note that was held still counts as played after its voice is released or cut.
+- `--ahead` isn't rounded, so 1500us reaches a voice that runs out 1 ms from now, and 1ms doesn't.
 - The server doesn't start if a key between the lowest and the highest lacks a strength, or if a
   .wav file is misnamed, cut short or has no sound. It ignores hidden files and other kinds of file.
 - A .wav file that's shorter than its header says is cut short, unless that's by 8 bytes at most and
@@ -34,5 +46,6 @@ None.
 - Anyone who can reach the port may download.
 - Only pieces and their hashes are checked. A client that skips a report may hear `wait` until it
   makes it or resumes.
-- The server remembers nothing of a client after its connection ends, not even what was played.
+- The server remembers nothing of a client after its connection ends, not even what was played or
+  held, or the time.
 - A client that's silent for a minute is disconnected, and can resume.
