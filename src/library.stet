@@ -94,7 +94,7 @@ fn read_recording(file: io.File, piece_size: PieceSize, beginning: Duration) -> 
     offset += size
   }
 
-  builder.finish(sound.bytes_to_play(beginning))
+  builder.finish(sound, sound.bytes_to_play(beginning))
 }
 
 // Fails if the piece isn't as it was when the library was loaded. A client could never verify it,

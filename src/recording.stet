@@ -1,6 +1,7 @@
 // How a recording's file is cut into pieces, and what each piece is checked against.
 import crc
 import sha256 { Sha256 }
+import ./wav { Sound }
 
 pub type Digest = [u8; 32]
 
@@ -15,7 +16,7 @@ pub fn Piece.end(self) -> Int { @offset + @size }
 pub fn Piece.matches(self, bytes: [u8]) -> Bool { crc.crc32(0, bytes) == @crc }
 
 // The beginning is the first `beginning_pieces` pieces, and the tail is the rest.
-pub data Recording { pieces: List<Piece>, beginning_pieces: Size }
+pub data Recording { pieces: List<Piece>, beginning_pieces: Size, sound: Sound }
   where 1 <= beginning_pieces <= pieces.size,
     every at in 1..pieces.size { pieces[at - 1].end() < pieces[at].end() }
 
@@ -24,6 +25,13 @@ pub fn Recording.bytes_in(self, count: Size) -> Int {
   require count <= @pieces.size
 
   if count == 0 { 0 } else { @pieces[count - 1].end() }
+}
+
+// Returns how many of those bytes are sound, and not what's before or after it in the file.
+pub fn Recording.sound_in(self, count: Size) -> u32 {
+  require count <= @pieces.size
+
+  u32((@bytes_in(count) - @sound.start).clamp(0, @sound.size))
 }
 
 // Returns how many pieces make up the first `size` bytes, or none if no piece ends there.
@@ -79,11 +87,11 @@ pub fn Builder.add_piece(edit self, bytes: [u8]) {
 }
 
 // The beginning is rounded up to whole pieces.
-pub fn Builder.finish(take self, beginning_size: Int) -> Recording {
+pub fn Builder.finish(take self, sound: Sound, beginning_size: Int) -> Recording {
   require 0 < beginning_size <= @size
   claim describes(result.pieces, old @given)
   claim result.beginning_size() >= beginning_size
 
   beginning_pieces = @pieces.partition_point(piece => piece.offset < beginning_size)
-  Recording { pieces: @pieces, beginning_pieces }
+  Recording { pieces: @pieces, beginning_pieces, sound }
 }

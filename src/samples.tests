@@ -2,6 +2,7 @@
 import ./keyboard { Keyboard }
 import ./library { Library }
 import ./recording { Builder }
+import ./wav { Sound }
 
 pub fn chunk(name: Str, contents: [u8]) -> List<u8> {
   padding = List.filled(contents.size % 2, u8(0))
@@ -32,6 +33,6 @@ pub fn library_of(keyboard: Keyboard) -> Library {
   Library(keyboard, 40, note => {
     var builder = Builder()
     for piece in wav_file(note.key, note.strength).chunks(40) { builder.add_piece(piece) }
-    builder.finish(80)
+    builder.finish(Sound { start: 44, size: 100, bytes_per_second: 100 }, 80)
   })
 }
