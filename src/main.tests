@@ -326,6 +326,136 @@ test "a change to any piece of a recording is noticed" with scenarios {
   })
 }
 
+// A file with 44 bytes of header, and then ten seconds of sound at a byte for each millisecond.
+fn long_file(key: Int) -> List<u8> {
+  wav_of(format_chunk(1000) + chunk("data", "{key}".repeat(5000)))
+}
+
+// A beginning is one piece, which has 556 ms of a long file's sound.
+const long_arguments: [Str] = [
+  "--listen", "127.0.0.1:8090", "--piano", "piano", "--piece-bytes", "600",
+]
+
+// Runs `scenario` against a server that has a long file for each key from 60 up, at one strength.
+fn with_long_files(highest: Int, scenario: fn()) {
+  scenarios.run(main, autostart: false, settings: long_arguments, () => {
+    for key in 60..=highest { write_file("piano/{key}-1.wav", long_file(key)) }
+    start([])
+    scenario()
+  })
+}
+
+fn verify_long(connection: Str, key: Int, size: Int) -> Text {
+  reply = send(connection, report(key, 1, long_file(key)[..size]))
+  expect reply.ends_with("ok\n")
+  reply
+}
+
+fn expect_long_piece(connection: Str, key: Int, offset: Int) {
+  expected = concat(["piece {key} 1 {offset} 600\n", long_file(key)[offset..offset + 600]])
+  expect write_bytes(connection, "next\n", 1s).bytes() == expected
+}
+
+// Starts, and verifies the beginning of 63-1, which is the whole spread of the keys 60 to 66.
+fn begin_long(connection: Str) {
+  begin(connection)
+  expect_long_piece(connection, 63, 0)
+  _ = verify_long(connection, 63, 600)
+}
+
+fn expect_ok(connection: Str, lines: [Str]) {
+  for line in lines { expect send(connection, "{line}\n") == "ok\n" }
+}
+
+test "a voice is cut once, when its verified sound has run out" with scenarios {
+  with_long_files(66, () => {
+    begin_long("a")
+    expect_ok("a", ["hold 7 66 1 63 1 0", "hold 3 63 1 63 1 0", "hold 1 60 1 63 1 0"])
+    expect_ok("a", ["time 467"])
+    expect send("a", "time 557\n") == "cut 3\ncut 7\nok\n"
+    expect_ok("a", ["time 661"])
+    expect send("a", "time 662\n") == "cut 1\nok\n"
+    expect_long_piece("a", 60, 0)
+  })
+}
+
+test "a released voice isn't cut, and its note still counts as played" with scenarios {
+  with_long_files(66, () => {
+    begin_long("a")
+    expect_ok("a", ["hold 0 66 1 63 1 0", "release 0", "release 0"])
+    expect_long_piece("a", 66, 0)
+    expect_ok("a", ["time 9000"])
+  })
+}
+
+test "a voice isn't cut if all of its sound is verified" with scenarios {
+  with_long_files(66, () => {
+    begin_long("a")
+    _ = verify_long("a", 63, 10_044)
+    expect_ok("a", ["hold 0 63 1 63 1 0", "time 99999"])
+  })
+}
+
+test "what's before and after a file's sound doesn't count, and each has its own rate"
+    with scenarios {
+  // These have 400 bytes ahead of 1,400 of sound, and then 608 of loop points.
+  rest = chunk("LIST", "i".repeat(348))
+    + chunk("data", "x".repeat(1400))
+    + chunk("smpl", "0".repeat(600))
+  slow = wav_of(format_chunk(100) + rest)
+  fast = wav_of(format_chunk(400) + rest)
+  files: List<(Str, [u8])> = [("piano/60-1.wav", slow), ("piano/61-1.wav", fast)]
+  scenarios.run(main, settings: long_arguments, files: files, () => {
+    expect send("a", report(60, 1, slow[..600]) + report(61, 1, fast[..600])) == "ok\nok\n"
+    expect_ok("a", ["hold 0 60 1 60 1 0", "hold 1 61 1 61 1 0", "time 500"])
+    expect send("a", "time 501\n") == "cut 1\nok\n"
+    expect_ok("a", ["time 2000"])
+    expect send("a", "time 2001\n") == "cut 0\nok\n"
+
+    expect send("a", report(60, 1, slow[..1800])) == "ok\n"
+    expect_ok("a", ["hold 0 60 1 60 1 0", "time 4294967295"])
+  })
+}
+
+test "a hold replaces what the voice held, and moves the time on without cutting" with scenarios {
+  with_long_files(66, () => {
+    begin_long("a")
+    expect_ok("a", ["hold 0 63 1 63 1 0", "hold 1 63 1 63 1 0", "hold 0 63 1 63 1 600"])
+    expect send("a", "time 0\n") == "cut 1\nok\n"
+  })
+}
+
+test "a hold needs a note, and a verified beginning within reach" with scenarios {
+  with_long_files(66, () => {
+    for connection in ["a", "b", "c", "d", "e", "f", "g"] { begin_long(connection) }
+    expect_refusal("a", "hold 0 60 1 60 1 0\n", "no_such_stand_in")
+    _ = verify_long("b", 60, 600)
+    expect_refusal("b", "hold 0 64 1 60 1 0\n", "no_such_stand_in")
+    expect_refusal("c", "hold 0 67 1 63 1 0\n", "no_such_note")
+    expect_refusal("d", "hold 0 66 1 67 1 0\n", "no_such_note")
+    expect_refusal("e", "release 256\n", "bad_command")
+    expect_refusal("f", "time 4294967296\n", "bad_command")
+
+    // The map has moved 60-1 to its own recording, but the client's may be behind.
+    _ = verify_long("g", 60, 600)
+    expect_ok("g", ["hold 0 60 1 63 1 0"])
+  })
+}
+
+test "voices and the time belong to their connection, and end with it" with scenarios {
+  with_long_files(66, () => {
+    for connection in ["a", "b"] { begin_long(connection) }
+    expect_ok("a", ["hold 0 63 1 63 1 0", "hold 1 63 1 63 1 9000"])
+    expect_ok("b", ["hold 2 63 1 63 1 0", "release 0", "time 556"])
+    expect send("a", "time 0\n") == "cut 0\nok\n"
+    expect_refusal("a", "sing\n", "bad_command")
+
+    _ = verify_long("a", 63, 600)
+    expect_ok("a", ["hold 0 63 1 63 1 0", "time 556"])
+    expect send("a", "time 99999\n") == "cut 0\nok\n"
+  })
+}
+
 // Waits for the replies to all of the lines, which a simulation may delay. The catalog marks their
 // end.
 fn exchange(connection: Str, lines: Str, catalog: Str) -> List<u8> {

@@ -3,28 +3,40 @@ import codec
 import ./keyboard { Keyboard, Note }
 import ./library { Library }
 import ./recording { Digest, Piece }
+import ./voice { ClientTime, Voice }
+import ./voices { VoiceNumber }
 
 pub const max_line_size = 256
 
-pub type Command = hello | start | next | play(Note) | got(note: Note, size: Size, digest: Digest)
+pub type Command =
+  | hello
+  | start
+  | next
+  | play(Note)
+  | got(note: Note, size: Size, digest: Digest)
+  | hold(VoiceNumber, Voice)
+  | release(VoiceNumber)
+  | time(ClientTime)
 
-// A line of the reply to `start`, `got` or `play`, or to a `next` that brings no piece.
+// A line of any reply but the catalog, a piece or a refusal.
 pub type Line =
   | map(note: Note, source: Note)
   | playable
   | damaged(note: Note, verified_size: Int)
+  | cut(VoiceNumber)
   | wait
   | complete
   | ok
 
-pub table Refusal | message: Str {
-  bad_command     | "that isn't a command"
-  too_long        | "that line is too long"
-  not_started     | "send start before next"
-  no_such_note    | "the piano doesn't have that key and strength"
-  no_such_piece   | "no piece of that recording ends there"
-  unreadable      | "the server can't read a recording"
-  full            | "the server is full"
+pub table Refusal  | message: Str {
+  bad_command      | "that isn't a command"
+  too_long         | "that line is too long"
+  not_started      | "send start before next"
+  no_such_note     | "the piano doesn't have that key and strength"
+  no_such_piece    | "no piece of that recording ends there"
+  no_such_stand_in | "that recording's beginning is unverified, or it's shifted too far"
+  unreadable       | "the server can't read a recording"
+  full             | "the server is full"
 }
 
 pub fn parse_command(line: [u8]) -> Command? {
@@ -38,9 +50,22 @@ pub fn parse_command(line: [u8]) -> Command? {
       try Size.of(try size.parse_digits(10)),
       try parse_digest(digest),
     )
+    ["hold", number, key, strength, from_key, from_strength, time] => :hold(
+      try parse_voice_number(number),
+      Voice {
+        note: try Note.parse(key, strength),
+        source: try Note.parse(from_key, from_strength),
+        since: try parse_time(time),
+      },
+    )
+    ["release", number] => :release(try parse_voice_number(number))
+    ["time", time] => :time(try parse_time(time))
     else => none
   }
 }
+
+fn parse_voice_number(text: Str) -> VoiceNumber? { VoiceNumber.of(try text.parse_digits(10)) }
+fn parse_time(text: Str) -> ClientTime? { ClientTime.of(try text.parse_digits(10)) }
 
 fn parse_digest(hex: Str) -> Digest? {
   bytes = try codec.from_hex(hex)
@@ -100,6 +125,7 @@ fn spell(line: Line) -> Text {
     :map(note, source) => "map {words(note)} {words(source)}"
     :playable => "playable"
     :damaged(note, verified_size) => "damaged {words(note)} {verified_size}"
+    :cut(number) => "cut {number}"
     :wait => "wait"
     :complete => "complete"
     :ok => "ok"
@@ -125,6 +151,8 @@ spec fn says(text: [u8], line: Line) -> Bool {
       and name == "damaged"
       and names(key, strength, note)
       and parsed_int(size) == verified_size
+    :cut(voice) =>
+      text.parts(' ') is [name, number] and name == "cut" and parsed_int(number) == voice
     :wait => text == "wait"
     :complete => text == "complete"
     :ok => text == "ok"

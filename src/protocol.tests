@@ -5,8 +5,23 @@ test "a report reads as it was written" (note: Note, size: Size, digest: Digest)
   expect parse_command(line) == Command.got(note, size, digest)
 }
 
+test "a held voice reads as it was written" (number: VoiceNumber, voice: Voice) {
+  Voice { note, source, since } = voice
+  line = "hold {number} {note.key} {note.strength} {source.key} {source.strength} {since}"
+  expect parse_command(line) == Command.hold(number, voice)
+}
+
 test "a command has just its own words" {
-  command = each("hello", "start", "next", "play 60 2", "got 60 2 40 {"0".repeat(64)}")
+  command = each(
+    "hello",
+    "start",
+    "next",
+    "play 60 2",
+    "got 60 2 40 {"0".repeat(64)}",
+    "hold 0 60 2 61 1 0",
+    "release 0",
+    "time 0",
+  )
   expect parse_command(command) is not none
   expect parse_command(command + " 1") is none
   expect parse_command(command.cut_last(' ').0 + "x") is none
@@ -19,4 +34,17 @@ test "a digest has 64 hex digits" {
 test "a note is a MIDI key and a strength from 1 to 127" {
   expect parse_command("play 60 2") == Command.play(middle_c)
   expect parse_command("play {each("128 1", "-1 1", "60 0", "60 128", "+60 1")}") is none
+}
+
+test "a voice is from 0 to 255, and a time is from 0 to 4294967295" {
+  expect parse_command("release 255") == Command.release(255)
+  expect parse_command("time 4294967295") == Command.time(4_294_967_295)
+
+  number = each("256", "-1", "+1", "one")
+  expect parse_command("release {number}") is none
+  expect parse_command("hold {number} 60 2 60 2 0") is none
+
+  time = each("4294967296", "-1", "1.5", "5ms", "99999999999999999999")
+  expect parse_command("time {time}") is none
+  expect parse_command("hold 0 60 2 60 2 {time}") is none
 }

@@ -8,10 +8,13 @@ import ./recording { Digest, Piece }
 import ./schedule { lacks_spread_beginning }
 import ./spread { Spread }
 import ./stand_ins { StandIns, is_as_good }
+import ./voice { ClientTime, Voice }
+import ./voices { VoiceNumber, Voices }
 
 pub type Session {
   download: Download,
   interests: Interests = Interests(),
+  voices: Voices = Voices(),
   phase: Phase = :resuming,
 }
   claim @phase is :resuming or (@phase is :playable) == is_all_sounding(@download.map)
@@ -232,6 +235,9 @@ pub fn Session.answer(edit self, command: Command) -> Reply fails Refusal {
     :next => @next_piece()
     :play(note) => :lines(@play(note))
     :got(note, size, digest) => :lines(@check_arrival(note, size, digest))
+    :hold(number, voice) => :lines(@hold(number, voice))
+    :release(number) => :lines(@release(number))
+    :time(time) => :lines(@advance(time))
   }
 }
 
@@ -255,6 +261,26 @@ fn Session.play(edit self, note: Note) -> List<Line> fails Refusal {
   if not @download.map.keyboard.has(note) { fail :no_such_note }
   @interests.play(note, Spread.of(@download.map))
   [:ok]
+}
+
+fn Session.hold(edit self, number: VoiceNumber, voice: Voice) -> List<Line> fails Refusal {
+  map = @download.map
+  if not map.keyboard.has(voice.note) or not map.keyboard.has(voice.source) { fail :no_such_note }
+  if not map.playable.has(voice.source) or voice.note.pitch_distance(voice.source) > map.max_shift {
+    fail :no_such_stand_in
+  }
+
+  @voices.hold(number, voice)
+  @play(voice.note)
+}
+
+fn Session.release(edit self, number: VoiceNumber) -> List<Line> {
+  @voices.release(number)
+  [:ok]
+}
+
+fn Session.advance(edit self, time: ClientTime) -> List<Line> {
+  @voices.advance(time, @download).map(number => Line.cut(number)) + [:ok]
 }
 
 fn Session.check_arrival(edit self, note: Note, size: Size, digest: Digest) -> List<Line>
