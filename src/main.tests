@@ -124,6 +124,8 @@ test "an option that's out of range is refused" with scenarios {
     "--max-shift=-1",
     "--max-shift=128",
     "--beginning=0s",
+    "--ahead=0s",
+    "--ahead=-1s",
     "--piece-bytes=0",
     "--piece-bytes=1048577",
   )
@@ -337,10 +339,12 @@ const long_arguments: [Str] = [
 ]
 
 // Runs `scenario` against a server that has a long file for each key from 60 up, at one strength.
-fn with_long_files(highest: Int, scenario: fn()) {
+fn with_long_files(highest: Int, scenario: fn()) { with_long_files_and([], highest, scenario) }
+
+fn with_long_files_and(options: [Text], highest: Int, scenario: fn()) {
   scenarios.run(main, autostart: false, settings: long_arguments, () => {
     for key in 60..=highest { write_file("piano/{key}-1.wav", long_file(key)) }
-    start([])
+    start(long_arguments.map(argument => copy argument) + options)
     scenario()
   })
 }
@@ -367,10 +371,81 @@ fn expect_ok(connection: Str, lines: [Str]) {
   for line in lines { expect send(connection, "{line}\n") == "ok\n" }
 }
 
+test "a held note is sent sound for a second ahead, and no more" with scenarios {
+  with_long_files(66, () => {
+    begin_long("a")
+    expect_ok("a", ["hold 0 63 1 63 1 0"])
+    expect_long_piece("a", 63, 600)
+    expect_long_piece("a", 61, 0)
+    expect_ok("a", ["time 156"])
+    expect_long_piece("a", 62, 0)
+    expect_ok("a", ["time 157"])
+    expect_long_piece("a", 63, 1200)
+  })
+}
+
+test "the operator sets how far ahead that is" with scenarios {
+  // Two pieces run out at 1156, and three at 1756.
+  (ahead, pieces) = each(("1us", 1), ("1156ms", 2), ("1156001us", 3), ("2s", 4))
+  with_long_files_and(["--ahead={ahead}"], 66, () => {
+    begin_long("a")
+    expect_ok("a", ["hold 0 63 1 63 1 0"])
+    for piece in 1..pieces { expect_long_piece("a", 63, 600 * piece) }
+    expect_long_piece("a", 61, 0)
+  })
+}
+
+test "a voice is sent its stand-in's tail, even after the map has moved on" with scenarios {
+  with_long_files(66, () => {
+    begin_long("a")
+    expect_ok("a", ["hold 0 66 1 63 1 0"])
+    expect_long_piece("a", 63, 600)
+    expect_long_piece("a", 63, 1200)
+    expect_long_piece("a", 66, 0)
+    for size in [1200, 1800] { _ = verify_long("a", 63, size) }
+    expect verify_long("a", 66, 600).contains("map 66 1 66 1\n")
+    expect_ok("a", ["time 500"])
+    expect_long_piece("a", 63, 1800)
+  })
+}
+
+test "the voice that runs out first goes first, and the lowest in a tie" with scenarios {
+  (time, first, second) = each((0, 60, 63), (1, 63, 60))
+  with_long_files(66, () => {
+    begin_long("a")
+    _ = verify_long("a", 60, 600)
+    expect_ok("a", ["hold 5 63 1 63 1 0", "hold 2 60 1 60 1 {time}"])
+    expect_long_piece("a", first, 600)
+    expect_long_piece("a", second, 600)
+  })
+}
+
+test "a held note's damaged piece is sent again at once" with scenarios {
+  with_long_files(66, () => {
+    begin_long("a")
+    expect_ok("a", ["hold 0 63 1 63 1 0"])
+    expect_long_piece("a", 63, 600)
+    expect send("a", "got 63 1 1200 {"0".repeat(64)}\n") == "damaged 63 1 600\n"
+    expect_long_piece("a", 63, 600)
+  })
+}
+
+test "a client that resumes holds its voices again, and the spread still goes first"
+    with scenarios {
+  with_long_files(73, () => {
+    for size in [600, 1200] { expect verify_long("a", 63, size) == "ok\n" }
+    expect_ok("a", ["hold 0 63 1 63 1 5000", "time 5500", "time 0"])
+    _ = send("a", "start\n")
+    expect_long_piece("a", 70, 0)
+    expect_long_piece("a", 63, 1200)
+  })
+}
+
 test "a voice is cut once, when its verified sound has run out" with scenarios {
   with_long_files(66, () => {
     begin_long("a")
     expect_ok("a", ["hold 7 66 1 63 1 0", "hold 3 63 1 63 1 0", "hold 1 60 1 63 1 0"])
+    expect_long_piece("a", 63, 600)  // This is sent, but never verified.
     expect_ok("a", ["time 467"])
     expect send("a", "time 557\n") == "cut 3\ncut 7\nok\n"
     expect_ok("a", ["time 661"])

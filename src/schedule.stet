@@ -3,10 +3,11 @@ import ./download { Download, Progress }
 import ./interests { Interest, Interests, Level }
 import ./keyboard { Keyboard, Note }
 import ./spread { Spread }
+import ./voices { Voices }
 
 const middle_c = 60
 
-// The most urgent comes first.
+// The most urgent comes first. Short voices go between the first two.
 type Stage =
   | spread_beginning
   | played_beginning
@@ -26,7 +27,7 @@ data Priority {
 Priority is Ordered
 
 // Returns none once every piece has been sent.
-pub fn pick(download: Download, interests: Interests) -> Note? {
+pub fn pick(download: Download, interests: Interests, voices: Voices) -> Note? {
   claim (result is none) == every _, progress in download.progress { progress.is_all_sent() }
   claim if result is some(note) {
     download.progress.get(note) is some(progress) and not progress.is_all_sent()
@@ -58,7 +59,9 @@ pub fn pick(download: Download, interests: Interests) -> Note? {
     best = (note, priority)
   }
 
-  (try best).0
+  (usual, priority) = try best
+  if priority.stage == Int(Stage.spread_beginning) { return usual }
+  voices.most_urgent(download) else usual
 }
 
 pub spec fn lacks_spread_beginning(download: Download, note: Note) -> Bool {

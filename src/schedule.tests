@@ -1,7 +1,7 @@
 import ./samples
 import ./session { Session }
 
-type Client { download: Download, interests: Interests = Interests() }
+type Client { download: Download, interests: Interests = Interests(), voices: Voices = Voices(1s) }
 
 // With a shift of two semitones, this piano's spread is the keys 58, 63 and 68, at strength 4.
 fn Client.new(max_shift: Int = 2) -> Client {
@@ -17,7 +17,7 @@ fn Client.play(edit self, key: Int, strength: Int) {
 fn Client.receive(edit self, count: Int) -> List<Text> {
   var names = List<Text>()
   for _ in 0..count {
-    note = pick(@download, @interests) else break
+    note = pick(@download, @interests, @voices) else break
     names.push("{note.key}-{note.strength}@{@download.take_piece(note).offset}")
   }
 
@@ -98,7 +98,7 @@ test "the first beginning sounds the latest note, whatever was played before" {
   }
 
   client.play(latest, each(1, 4))
-  expect pick(client.download, client.interests) is some(first)
+  expect pick(client.download, client.interests, client.voices) is some(first)
     and (first.key - latest).abs() <= max_shift
 }
 
@@ -112,7 +112,8 @@ test "while a played note is silent, each piece is in reach of one that was play
     client.play(56 + key % 15, 1 + strength % 7)
     if not takes_piece or played.all(at => is_in_reach(at, begun, max_shift)) { continue }
 
-    note = pick(client.download, client.interests) else panic("a note is still silent")
+    note =
+      pick(client.download, client.interests, client.voices) else panic("a note is still silent")
     expect is_in_reach(note.key, played, max_shift)
     if client.download.take_piece(note).end() == 80 { begun.push(note.key) }
   }
@@ -175,7 +176,7 @@ type UpToSix = Int where 0 <= it <= 6
 test "each piece is the most urgent, whatever has been played" (
   steps: List<(UpToSix, UpToSix, UpToSix)>,
 ) {
-  var session = Session(samples.library_of(seven_by_seven), 1)
+  var session = Session(samples.library_of(seven_by_seven), 1, 1s)
   var sent = Map.of(seven_by_seven.notes(), note => (note, 0)), plays = List<Note>()
   for (key, strength, count) in steps {
     // The first note is played before `start`.

@@ -14,7 +14,7 @@ import ./voices { VoiceNumber, Voices }
 pub type Session {
   download: Download,
   interests: Interests = Interests(),
-  voices: Voices = Voices(),
+  voices: Voices,
   phase: Phase = :resuming,
 }
   claim @phase is :resuming or (@phase is :playable) == is_all_sounding(@download.map)
@@ -72,7 +72,7 @@ spec fn is_no_worse(keyboard: Keyboard, note: Note, before: Note?, now: Note) ->
   is_as_good(keyboard, note, now, was)
 }
 
-pub fn Session.new(library: Library, max_shift: Semitones) -> Session {
+pub fn Session.new(library: Library, max_shift: Semitones, ahead: Duration) -> Session {
   claim every note: Note { result.told(note) is none }
   claim result.download.map.max_shift == max_shift
   claim result.download.map.keyboard == library.keyboard
@@ -82,7 +82,7 @@ pub fn Session.new(library: Library, max_shift: Semitones) -> Session {
       and not has_gone_back(result.download, note)
   }
 
-  Session { download: Download(library, max_shift) }
+  Session { download: Download(library, max_shift), voices: Voices(ahead) }
 }
 
 pub fn Session.answer(edit self, command: Command) -> Reply fails Refusal {
@@ -250,7 +250,7 @@ fn Session.start(edit self) -> List<Line> {
 
 fn Session.next_piece(edit self) -> Reply fails Refusal {
   if @phase is :resuming { fail :not_started }
-  if schedule.pick(@download, @interests) is some(note) {
+  if schedule.pick(@download, @interests, @voices) is some(note) {
     return :piece(note, @download.take_piece(note))
   }
 

@@ -41,7 +41,7 @@ fn Link.new(max_shift: Semitones) -> Link {
   library = samples.library_of(five_keys)
   var link = Link {
     library,
-    session: Session(library, max_shift),
+    session: Session(library, max_shift, 1s),
     player: Player { notes: 10, strengths: 2, max_shift },
   }
 
@@ -99,7 +99,7 @@ fn Link.take_step(edit self, step: Step) {
       @send("start\n")
     }
     :reconnect => {
-      @session = Session(@library, @player.max_shift)
+      @session = Session(@library, @player.max_shift, 1s)
       @model = Model {}
       greeting = @player.resume()
       @send(greeting)

@@ -8,7 +8,7 @@ import ./protocol { Refusal }
 import ./session { Session }
 
 // What every connection is served from. It never changes.
-pub data Piano { folder: Path, library: Library, max_shift: Semitones }
+pub data Piano { folder: Path, library: Library, max_shift: Semitones, ahead: Duration }
 
 // A session's tables and its longest reply, when the tables have just doubled. See test/memory.py.
 const memory_per_note = 512
@@ -24,9 +24,11 @@ pub fn options(piano: Piano) -> listener.Options {
 }
 
 pub fn handle_connection(edit connection: listener.Connection, piano: Piano) {
-  // The connection has one session, which keeps to the operator's pitch limit.
+  // The connection has one session, which keeps to the operator's options.
   claim Session.new.calls.size <= 1
-  claim before Session.new(_, max_shift) { max_shift == piano.max_shift }
+  claim before Session.new(_, max_shift, ahead) {
+    max_shift == piano.max_shift and ahead == piano.ahead
+  }
 
   // Each of its replies is sent once, as it is, before the next command is answered. Nothing else
   // is sent but a refusal.
@@ -42,7 +44,7 @@ pub fn handle_connection(edit connection: listener.Connection, piano: Piano) {
         or any reply_to failed refusal { bytes == protocol.refusal_line(refusal).bytes })
   }
 
-  var session = Session(piano.library, piano.max_shift)
+  var session = Session(piano.library, piano.max_shift, piano.ahead)
   loop {
     connection.mark_idle()  // A shutdown doesn't wait for a connection that is between requests.
     line = connection.read_line(protocol.max_line_size)
