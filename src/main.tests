@@ -563,6 +563,27 @@ test "clients that download at once each get the whole piano" with scenarios {
   })
 }
 
+test "clients that hold notes at once are each told of their own cuts" with scenarios {
+  with_long_files(66, () => {
+    catalog = send("a", "hello\n")
+    replies = simulate(only: [], () => tasks.map_index(3, i => {
+      time = 1000 * i
+      [
+        report(63, 1, long_file(63)[..600])
+          + "hold {i} 63 1 63 1 {time}\nhold 9 63 1 63 1 {time}\n",
+        if i == 1 { "release 9\n" } else { "time {time + 556}\n" },
+        "time {time + 557}\n",
+      ]
+        .map(lines => exchange("client-{i}", lines, catalog).utf8_lossy())
+        .join("")
+    }))
+
+    expect replies == ["cut 0\ncut 9\n", "cut 1\n", "cut 2\ncut 9\n"].map(
+      cuts => "ok\n".repeat(4) + cuts + "ok\n"
+    )
+  })
+}
+
 test "a bad line closes the connection" with scenarios {
   with_server(() => {
     expect_refusal("a", "sing\nhello\n", "bad_command")

@@ -14,6 +14,7 @@ pub data Player {
   announced: Set<(Int, Int)> = Set(),  // The notes that have had a line since the last `start`.
   has_heard_playable: Bool = false,    // On this connection.
   reports: Deque<Text> = Deque(),      // The `got` lines that it has yet to send.
+  voices: Map<Int, Text> = Map(),      // The `hold` line of each voice that it's holding.
   damages_next_piece: Bool = false,
   damages_next_hash: Bool = false,
   is_complete: Bool = false,
@@ -43,6 +44,7 @@ pub fn Player.receive(edit self, bytes: [u8]) {
         @is_complete = true
         @expect_whole_piano()
       }
+      ("cut", [number]) => expect @voices.swap_remove(number) is not none
       ("wait", []) | ("damaged", [_, _, _]) => {}
       else => panic("the server sent an unexpected line")
     }
@@ -91,7 +93,20 @@ pub fn Player.resume(edit self) -> Text {
   @files
       .map((note, file) => report(note, file.first_items(beginning_size)) + report(note, file))
       .join("")
+    + @voices.values().join("")
     + "start\n"
+}
+
+// Returns the line that holds a note with its stand-in, or no line if the note is still silent.
+pub fn Player.hold(edit self, number: Int, note: (Int, Int), time: Int) -> Text {
+  source = @map.get(note) else return ""
+  @voices[number] = "hold {number} {note.0} {note.1} {source.0} {source.1} {time}\n"
+  @voices[number]
+}
+
+pub fn Player.release(edit self, number: Int) -> Text {
+  _ = @voices.swap_remove(number)
+  "release {number}\n"
 }
 
 pub fn Player.take_reports(edit self) -> Text {

@@ -1,5 +1,8 @@
+import ./holding { Holding }
+import ./protocol { Command }
 import ./samples
 import ./session { Session }
+import ./voice { Voice }
 
 type Client { download: Download, interests: Interests = Interests(), voices: Voices = Voices(1s) }
 
@@ -160,11 +163,23 @@ fn rank(note: Note, sent: Int, plays: [Note]) -> (Int, Int, Int, Int) {
   (group, depth, -(played else near else -1), (note.key - 60).abs())
 }
 
-fn expect_most_urgent(edit session: Session, edit sent: Map<Note, Int>, plays: [Note]) {
+fn expect_most_urgent(
+  edit session: Session,
+  edit sent: Map<Note, Int>,
+  edit holding: Holding,
+  plays: [Note],
+) {
   ranks = sent.filter_map((note, count) => if count < 4 { rank(note, count, plays) } else { none })
-  if session.answer(:next) is :piece(note, piece) {
+  reply = session.answer(:next)
+  if reply is :piece(note, piece) {
     expect piece.offset == 40 * sent[note]
-    expect rank(note, sent[note], plays) == ranks.min()
+    if holding.shortest() is some(shortest) and ranks.all(other => other.0 > 1) {
+      expect note == shortest
+    } else {
+      expect rank(note, sent[note], plays) == ranks.min()
+    }
+
+    holding.hear(:next, reply)
     sent.increment(note)
   } else {
     expect ranks.is_empty()
@@ -178,16 +193,56 @@ test "each piece is the most urgent, whatever has been played" (
 ) {
   var session = Session(samples.library_of(seven_by_seven), 1, 1s)
   var sent = Map.of(seven_by_seven.notes(), note => (note, 0)), plays = List<Note>()
+  var holding = Holding { ahead: 1000 }
   for (key, strength, count) in steps {
     // The first note is played before `start`.
     note = Note { key: 57 + key, strength: 1 + strength }
     plays.push(note)
     _ = session.answer(:play(note))
     _ = session.answer(:start)
-    for _ in 0..count { expect_most_urgent(edit session, edit sent, plays) }
+    for _ in 0..count {
+      expect_most_urgent(edit session, edit sent, edit holding, plays)
+    }
   }
 
   _ = session.answer(:start)
-  for _ in 0..=49 * 4 { expect_most_urgent(edit session, edit sent, plays) }
+  for _ in 0..=49 * 4 {
+    expect_most_urgent(edit session, edit sent, edit holding, plays)
+  }
+
+  expect sent.all((_, count) => count == 4)
+}
+
+test "each piece is the most urgent, whatever is held" (
+  ahead: UpToSix,
+  steps: List<(UpToSix, UpToSix, UpToSix, UpToSix)>,
+) {
+  library = samples.library_of(seven_by_seven)
+  var holding = Holding { ahead: 160 + 200 * ahead }
+  var session = Session(library, 1, Duration.from_ms(holding.ahead))
+  var sent = Map.of(seven_by_seven.notes(), note => (note, 0)), plays = List<Note>()
+  _ = session.answer(:start)
+  for (key, strength, wait, count) in steps {
+    // The client turns out to have the beginning of a recording that's in reach, and holds that.
+    note = Note { key: 57 + key, strength: 1 + strength }
+    source = Note { key: (note.key + strength % 3 - 1).clamp(57, 63), strength: 1 + count }
+    plays.push(note)
+    sent[source] = max(sent[source], 2)
+    commands: List<Command> = [
+      :got(source, 80, library.recordings[source].pieces[1].digest),
+      :hold(6 - key, Voice { note, source, since: u32(holding.now) }),
+      :release(strength),
+      :time(u32(holding.now + 40 * wait)),
+    ]
+    for command in commands { holding.hear(command, session.answer(command)) }
+    for _ in 0..count {
+      expect_most_urgent(edit session, edit sent, edit holding, plays)
+    }
+  }
+
+  for _ in 0..=49 * 4 {
+    expect_most_urgent(edit session, edit sent, edit holding, plays)
+  }
+
   expect sent.all((_, count) => count == 4)
 }

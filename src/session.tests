@@ -1,4 +1,5 @@
 import sha256
+import ./holding { Holding }
 import ./keyboard { Keyboard }
 import ./player { Player }
 import ./protocol
@@ -35,7 +36,13 @@ fn Model.source(self, note: (Int, Int), player: Player) -> (Int, Int)? {
 }
 
 // A session and its client, with no network between them.
-type Link { library: Library, session: Session, player: Player, model: Model = Model {} }
+type Link {
+  library: Library,
+  session: Session,
+  player: Player,
+  model: Model = Model {},
+  holding: Holding = Holding { ahead: 1000 },
+}
 
 fn Link.new(max_shift: Semitones) -> Link {
   library = samples.library_of(five_keys)
@@ -52,9 +59,11 @@ fn Link.new(max_shift: Semitones) -> Link {
 fn Link.send(edit self, lines: Str) {
   for line in lines.lines() {
     command = protocol.parse_command(line) else panic("the player sends commands")
-    match @session.answer(command) {
+    reply = @session.answer(command)
+    if command is :next { @expect_short_voice_first(reply) }
+    match reply {
       :catalog => {}
-      :lines(reply) => @player.receive(protocol.write_lines(reply))
+      :lines(answer) => @player.receive(protocol.write_lines(answer))
       :piece(note, piece) => {
         file = samples.wav_file(note.key, note.strength)
         @player.receive(protocol.piece_message(note, piece, file[piece.offset..piece.end()]))
@@ -62,7 +71,18 @@ fn Link.send(edit self, lines: Str) {
     }
 
     @model.hear(command)
+    @holding.hear(command, reply)
     @expect_map_of_model()
+  }
+}
+
+fn Link.expect_short_voice_first(self, reply: Reply) {
+  shortest = @holding.shortest() else return
+  spread = Spread { keyboard: five_keys, max_shift: @player.max_shift }
+  if five_keys.notes().all(note => not spread.has(note) or (@holding.sent.get(note) else 0) >= 80) {
+    expect reply is :piece(note, piece) and note == shortest and piece.offset == @holding.sent[note]
+  } else {
+    expect reply is :piece(note, piece) and spread.has(note) and piece.offset < 80
   }
 }
 
@@ -82,16 +102,32 @@ type Step =
   | ask(Few)
   | report(Few)
   | play(Few, Bool)
+  | hold(number: Few, key: Few, is_loud: Bool, wait: Few)
+  | release(Few)
+  | wait(Few)
   | damage
   | damage_hash
   | start_again
   | reconnect
+
+// In milliseconds. An unshifted voice runs out of its beginning at 360, and of a piece more at 760.
+const waits = [0, 1, 40, 360, 400]
 
 fn Link.take_step(edit self, step: Step) {
   match step {
     :ask(count) => @send("next\n".repeat(count + 1))
     :report(count) => for _ in 0..=count { @send(@player.reports.pop_front() else break) }
     :play(key, is_loud) => @send("play {60 + key} {if is_loud { 2 } else { 1 }}\n")
+    :hold(number, key, is_loud, wait) => {
+      line =
+        @player.hold(number, (60 + key, if is_loud { 2 } else { 1 }), @holding.now + waits[wait])
+      @send(line)
+    }
+    :release(number) => {
+      line = @player.release(number)
+      @send(line)
+    }
+    :wait(wait) => @send("time {@holding.now + waits[wait]}\n")
     :damage => @player.damages_next_piece = true
     :damage_hash => @player.damages_next_hash = true
     :start_again => {
@@ -101,6 +137,7 @@ fn Link.take_step(edit self, step: Step) {
     :reconnect => {
       @session = Session(@library, @player.max_shift, 1s)
       @model = Model {}
+      @holding = Holding { ahead: 1000 }
       greeting = @player.resume()
       @send(greeting)
     }
@@ -140,6 +177,21 @@ test "the rules hold and the download finishes, however reports cross the pieces
 
   link.take_step(each(Step.damage, Step.damage_hash, Step.start_again))
   for _ in 0..4 { link.take_step(each(Step.ask(0), Step.report(0))) }
+  link.expect_to_finish()
+}
+
+test "the rules hold and the download finishes, whatever happens while voices are held" (
+  max_shift: Few,
+  steps: List<Step>,
+) {
+  var link = Link(max_shift)
+  link.take_step(:ask(4))
+  link.take_step(:report(4))
+  for round in 0..=4 {
+    link.take_step(:hold(round, round, true, 0))
+    for step in steps { link.take_step(step) }
+  }
+
   link.expect_to_finish()
 }
 
