@@ -1,5 +1,6 @@
 // Runs the built server at its limits: every key at every strength, the widest shift and the
-// largest pieces. A crowd of clients starts, and then one downloads everything.
+// largest pieces. A crowd of clients starts, and then one downloads everything with
+// every voice held.
 import codec
 import exec
 import io
@@ -27,9 +28,16 @@ fn wav_file(key: Int, strength: Int) -> List<u8> {
 
 fn read_line(edit connection: Connection) -> Text { connection.read_line(256).utf8_lossy() }
 
+// Every key plays the long recording, twice. Its first piece outlasts the clock only for the 23
+// keys that are shifted furthest down, so the other voices are cut, and are then held again.
+fn hold_every_voice(edit connection: Connection) {
+  holds = List.filled_by(256, voice => "hold {voice} {voice % 128} 1 127 64 0\n").join("")
+  connection.send(holds + "time 4294967295\n" + holds)
+}
+
 fn download(socket: net.Conn) {
   var connection = listener.wrap_outgoing(socket.id(), 60s)
-  var listed = 0, map = Map<(Int, Int), (Int, Int)>()
+  var listed = 0, cuts = 0, map = Map<(Int, Int), (Int, Int)>()
   connection.send("hello\nstart\nnext\n")
   loop {
     line = read_line(edit connection)
@@ -42,16 +50,18 @@ fn download(socket: net.Conn) {
         file = wav_file(key, strength)
         if connection.read_exact(size) != file[offset..offset + size] { panic("a piece is wrong") }
         digest = codec.hex(sha256.sha256(file[..offset + size]))
-        connection.send(
-          "got {key} {strength} {offset + size} {digest}\nplay {key} {strength}\nnext\n"
-        )
+        connection.send("got {key} {strength} {offset + size} {digest}\n")
+        if (key, strength, offset) == (127, 64, 0) { hold_every_voice(edit connection) }
+        connection.send("play {key} {strength}\nnext\n")
       }
+      ("cut", [_]) => cuts += 1
       ("piano" | "ok" | "playable", _) => {}
       ("complete", []) => break
       else => panic("the server sent an unexpected line")
     }
   }
 
+  if cuts != 2 * (128 - 23) { panic("the wrong number of voices were cut") }
   if listed != notes or map.count((note, source) => note == source) != notes {
     panic("not every note plays its own recording")
   }
