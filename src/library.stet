@@ -77,6 +77,11 @@ fn read_recording(file: io.File, piece_size: PieceSize, beginning: Duration) -> 
     }
   }
 
+  // Held notes are timed by the sound that was found.
+  claim if succeeds {
+    any wav.find_sound returned sound { result.sound == sound }
+  }
+
   file_size = file.size()
   sound = wav.find_sound(file_size, (offset, size) => file.read_exact(offset, size))
   if file_size < sound.start + sound.size { fail wav.Error.cut_short }  // It's still growing.

@@ -90,7 +90,7 @@ pub fn Builder.add_piece(edit self, bytes: [u8]) {
 pub fn Builder.finish(take self, sound: Sound, beginning_size: Int) -> Recording {
   require 0 < beginning_size <= @size
   claim describes(result.pieces, old @given)
-  claim result.beginning_size() >= beginning_size
+  claim result.beginning_size() >= beginning_size and result.sound == sound
 
   beginning_pieces = @pieces.partition_point(piece => piece.offset < beginning_size)
   Recording { pieces: @pieces, beginning_pieces, sound }

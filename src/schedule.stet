@@ -3,7 +3,7 @@ import ./download { Download, Progress }
 import ./interests { Interest, Interests, Level }
 import ./keyboard { Keyboard, Note }
 import ./spread { Spread }
-import ./voices { Voices }
+import ./voices { Voices, has_short_voice, is_most_urgent }
 
 const middle_c = 60
 
@@ -38,6 +38,12 @@ pub fn pick(download: Download, interests: Interests, voices: Voices) -> Note? {
     if lacks_spread_beginning(download, other) {
       result is some(note) and lacks_spread_beginning(download, note)
     }
+  }
+
+  // After those, nothing goes ahead of the short voice that runs out first.
+  claim if has_short_voice(voices, download) {
+    result is some(note)
+      and (lacks_spread_beginning(download, note) or is_most_urgent(voices, download, note))
   }
 
   spread = Spread.of(download.map)

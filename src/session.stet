@@ -9,7 +9,7 @@ import ./schedule { lacks_spread_beginning }
 import ./spread { Spread }
 import ./stand_ins { StandIns, is_as_good }
 import ./voice { ClientTime, Voice }
-import ./voices { VoiceNumber, Voices }
+import ./voices { VoiceNumber, Voices, has_short_voice, is_most_urgent, is_starved }
 
 pub type Session {
   download: Download,
@@ -76,6 +76,8 @@ pub fn Session.new(library: Library, max_shift: Semitones, ahead: Duration) -> S
   claim every note: Note { result.told(note) is none }
   claim result.download.map.max_shift == max_shift
   claim result.download.map.keyboard == library.keyboard
+  claim result.voices.ahead == ahead and result.voices.now == 0
+  claim every slot in result.voices.held { slot is none }
   claim every note: Note {
     recording_of(result.download, note) == library.recordings.get(note)
       and verified_pieces(result.download, note) == 0
@@ -220,6 +222,11 @@ pub fn Session.answer(edit self, command: Command) -> Reply fails Refusal {
     }
   }
 
+  // While a voice is short, only those beginnings go ahead of the one that runs out first.
+  claim if succeeds and result is :piece(note, _) and has_short_voice(old @voices, old @download) {
+    lacks_spread_beginning(old @download, note) or is_most_urgent(old @voices, old @download, note)
+  }
+
   // No piece is skipped: it counts as sent only once it has been handed out or verified.
   claim every note: Note {
     is_handed_out = succeeds and result is :piece(chosen, _) and chosen == note
@@ -227,6 +234,57 @@ pub fn Session.answer(edit self, command: Command) -> Reply fails Refusal {
       sent_pieces(old @download, note) + Int(is_handed_out),
       verified_pieces(@download, note),
     )
+  }
+
+  // A `hold` is accepted exactly when it's of a note, and of a verified beginning within reach.
+  claim if command is :hold(_, Voice { note, source, .. }) {
+    succeeds
+      == (@download.map.keyboard.has(note)
+        and recording_of(@download, source) is some(recording)
+        and verified_pieces(@download, source) >= recording.beginning_pieces
+        and (source.key - note.key).abs() <= @download.map.max_shift)
+  }
+
+  claim if command is :release(_) | :time(_) { succeeds }
+
+  // A voice keeps what it was last given, until it's released or the client is told that it's cut.
+  claim if succeeds {
+    every number: VoiceNumber {
+      @voices.held[number] == match command {
+        :hold(target, voice) if target == number => some(voice)
+        :release(target) if target == number => none
+        else => if lines_of(result).has(:cut(number)) { none } else { (old @voices.held)[number] }
+      }
+    }
+  }
+
+  // Now is the greatest time that the client has given.
+  claim @voices.ahead == old @voices.ahead
+  claim if succeeds {
+    @voices.now == match command {
+      :hold(_, voice) => max(old @voices.now, voice.since)
+      :time(time) => max(old @voices.now, time)
+      else => old @voices.now
+    }
+  }
+
+  // Only `time` cuts, and it cuts just the held voices that have played all of their verified sound
+  // and lack the rest.
+  claim if succeeds {
+    every number: VoiceNumber {
+      lines_of(result).has(:cut(number))
+        == (command is :time(_)
+          and (old @voices.held)[number] is some(voice)
+          and is_starved(voice, @download, @voices.now))
+    }
+  }
+
+  // They come lowest first, and then `ok`.
+  claim if succeeds and command is :time(_) {
+    lines = lines_of(result)
+    lines is [.., :ok] and every at in 0..lines.size - 1 {
+      lines[at] is :cut(number) and if lines[at + 1] is :cut(later) { number < later }
+    }
   }
 
   match command {
@@ -318,6 +376,10 @@ fn Phase.announce(edit self, map: StandIns, notes: [Note]) -> List<Line> {
       line is :playable | :ok
     }
   }
+
+  claim result is [.., :ok]
+  claim result.count_of(:playable) == Int(self != old self)
+  claim if self != old self { result is [.., :playable, :ok] }
 
   if self is :resuming or notes.is_empty() { return [:ok] }
   var lines = List<Line>()
