@@ -74,7 +74,6 @@ pub fn Voices.advance(edit self, time: ClientTime, download: Download) -> List<V
   @now = max(@now, time)
   var cut = List<VoiceNumber>()
   for number in 0..@held.size {
-    invariant @now == max(old @now, time) and @ahead == old @ahead
     invariant every other: VoiceNumber {
       was = (old @held)[other]
       cut.has(other)
