@@ -18,7 +18,7 @@ In another terminal, download it as a musician who has played key 61 at strength
     1344924 bytes: 61-3 plays 61-3
     16907616 bytes: complete
 
-The demo client saves the files and can resume, but makes no sound.
+The demo client saves the files and can resume, but makes no sound and holds no notes.
 
 A piano is a folder of files named `KEY-STRENGTH.wav`. Keys are MIDI numbers, from 0 to 127, and
 strengths count up from 1, the softest, to at most 127. A *note* is a key at one strength. The server
@@ -29,16 +29,19 @@ reads all of the files before it listens, which took 17 s for 10 GB, and keeps o
 | `--max-shift` | 3 | How many semitones a stand-in may be shifted |
 | `--beginning` | 500ms | How much sound makes a recording playable, rounded up to whole pieces |
 | `--piece-bytes` | 65536 | The size of a piece, up to 1 MiB |
+| `--ahead` | 1s | How far ahead of its playing a held note's sound is sent |
 
 ## The order
 
 1. The beginnings of the *spread*: the fewest keys that cover the keyboard, at the middle strength.
    Those that cover a played note go first, starting with the latest note.
-2. The beginnings of played notes, the latest first.
-3. The beginnings within two keys and one strength of a played note.
-4. The tails of played notes, growing evenly.
-5. The other beginnings: every key at the middle strength, and then ever finer strengths.
-6. The other tails, growing evenly.
+2. The next piece for the [short voice](#held-notes) that runs out first, and for the lowest VOICE in
+   a tie.
+3. The beginnings of played notes, the latest first.
+4. The beginnings within two keys and one strength of a played note.
+5. The tails of played notes, growing evenly.
+6. The other beginnings: every key at the middle strength, and then ever finer strengths.
+7. The other tails, growing evenly.
 
 ## The stand-ins
 
@@ -64,6 +67,9 @@ ahead to keep the link busy.
 | `next` | `piece KEY STRENGTH OFFSET SIZE` and that many bytes of the file; or `wait`, if all is sent but not all verified; or `complete` |
 | `got KEY STRENGTH BYTES SHA256` | The changes to the map, then `ok`; or `damaged KEY STRENGTH VERIFIED_BYTES` |
 | `play KEY STRENGTH` | `ok` |
+| `hold VOICE KEY STRENGTH FROM_KEY FROM_STRENGTH TIME` | `ok` |
+| `release VOICE` | `ok`, even if it was free |
+| `time TIME` | `cut VOICE` for each voice that has run out, lowest first, then `ok` |
 
 - **The map** comes as lines of `map KEY STRENGTH FROM_KEY FROM_STRENGTH`: for that note, play that
   recording, shifted by KEY − FROM_KEY semitones. The line `playable` follows once, when every note
@@ -77,7 +83,54 @@ ahead to keep the link busy.
   all of the whole pieces that you have. Without the first, damage in a tail would hide a good
   beginning, and the map could be worse than before.
 - **`error CODE MESSAGE`** closes the connection. The codes are `bad_command`, `too_long`,
-  `not_started`, `no_such_note`, `no_such_piece`, `unreadable` and `full`.
+  `not_started`, `no_such_note`, `no_such_piece`, `no_such_stand_in`, `unreadable` and `full`.
+
+## Held notes
+
+A beginning is soon played, so a note that's held needs its recording's tail in time, and that's often
+a stand-in's tail. A player gets it by saying what its *voices* are playing. VOICE is from 0 to 255.
+TIME is milliseconds on the client's clock, from 0 to 4294967295, and *now* is the greatest TIME that
+the connection has given, or 0 at first. The three commands are optional, and may come before `start`.
+
+### When a player sends them
+
+- **`hold`, as soon as a voice starts to sound,** so that its tail is on the way before its beginning
+  ends. Give the note, the recording that it's really playing, and when it began. The voice keeps that
+  recording however the map changes. This replaces whatever the voice held, and counts as `play` too.
+  For a note that has no stand-in yet, send `play`: a `hold` gets `no_such_stand_in` if the recording's
+  beginning is unverified or beyond `--max-shift`, and `no_such_note` if the piano lacks either note.
+- **`release`, when the voice falls silent,** or the link goes on bringing sound that nobody hears. If
+  the pedal or a fade keeps it sounding, that's later than when the key comes up.
+- **`time`, before each `next`** while anything is held. The server doesn't use a clock of its own, so
+  without this it thinks that your voices aren't moving, and stops feeding them. Send any `got` lines
+  first, since sound that you have but haven't reported won't save a voice from being cut.
+- **On `cut`, let that voice go.** The server has freed it, and sends nothing more for its sake. But
+  replies come in order, so if you've sent a `hold` or a `release` for that voice since the `time`
+  that's being answered, the `cut` is about its earlier note, and you should ignore it.
+- **To resume,** report your pieces, and then hold each voice again with its original TIME, since
+  voices and now end with their connection. Leave out a voice whose beginning was answered `damaged`.
+
+Count TIME from when your player starts, and never let it jump, since now can't go back. A piece also
+waits behind those that you've already asked for, so keep fewer `next`s on their way than the link
+carries in `--ahead`.
+
+### Running out
+
+A voice plays its recording from the start. Its sent or verified sound *runs out* at the voice's TIME,
+plus that sound's length divided by the voice's speed, rounded down once to a whole millisecond. Only
+the sound counts, at that file's own rate, and not what's before or after it in the file.
+
+| Semitones up | 0 | 1 | 2 | 3 | 4 | 5 | 6 | 7 | 8 | 9 | 10 | 11 |
+|-|-|-|-|-|-|-|-|-|-|-|-|-|
+| Speed | 1 | 1.059 | 1.122 | 1.189 | 1.260 | 1.335 | 1.414 | 1.498 | 1.587 | 1.682 | 1.782 | 1.888 |
+
+Each octave up doubles the speed, and each octave down halves it, so 3 semitones down is 0.841.
+
+- A voice is *short* if its recording has an unsent piece, and its **sent** sound runs out before now
+  plus `--ahead`. A piece that has to be sent again counts as unsent. Only short voices go ahead, so
+  one long note can't take the whole link, but notes do get their own recordings later.
+- `time` cuts a voice if its **verified** sound runs out before now, unless all of its recording's
+  sound is verified.
 
 ## What's proved
 
@@ -103,6 +156,14 @@ These hold of the lines that a connection is sent, whatever commands the client 
 - The piece that's chosen is sent under its own key, strength, offset and size, with that many bytes.
 - No other piece is chosen while part of a beginning in the spread is unsent, and once those
   beginnings are verified, every note sounds.
+- While a voice is short, the piece that's chosen is part of a beginning in the spread, or else the
+  next piece for the short voice that runs out first, and for the lowest in a tie.
+- Only `time` gets `cut` lines. They name, lowest first, exactly the held voices that have played all
+  of their verified sound and lack some of the rest. Rounding never cuts a voice early, and one that's
+  been released or cut isn't named until it's held again.
+- A `hold` is accepted exactly when it's of a note of the piano, and of a verified beginning within
+  `--max-shift`. The voice then keeps that note, recording and time until it's replaced, released or
+  cut. Now is the greatest time that has been given.
 
 And of the rest:
 
@@ -115,13 +176,16 @@ And of the rest:
 ### Where the proofs stop
 
 - They begin with a parsed command, and end with the bytes that are handed to the connection. They
-  cover the spelling of `map`, `playable`, `piece`, `damaged`, `wait`, `complete` and `ok`, but not
-  the reply to `hello` or an `error` line. Of a piece's bytes, they say only that the CRC was checked.
+  cover the spelling of `map`, `playable`, `piece`, `damaged`, `cut`, `wait`, `complete` and `ok`,
+  but not the reply to `hello` or an `error` line. Of a piece's bytes, they say only that the CRC
+  was checked.
 - They're about one connection, and that its loop carries each command's changes on to the next is
   only tested. Across a reconnection, the client has to report its beginnings.
 - The one about a file supposes that nothing changes it while the server starts, and takes the
   sound's position and rate as they were found in its header. That `--beginning` and `--piece-bytes`
   reach it is only tested.
+- Those about voices take the speed for each shift from the code, and the sound's position and rate as
+  they were found in its header. The speeds are only tested, at every shift.
 - "The spread" means what the code says that it does. That it's the fewest keys is only tested.
 - They don't say that a reply comes, or that a download ends. A guard that failed would end that
   connection.
@@ -131,12 +195,14 @@ And of the rest:
 - Finding the files, matching each to its note, reading WAV headers, and refusing a broken piano.
 - Telling a whole file from one that's cut short, at every cut of generated files.
 - Parsing options and commands, the reply to `hello`, and reading a piece from the right place.
-- The rest of the order, and how playing steers it, against a plain model of the list above.
-- That downloads finish despite damaged pieces, damaged hashes and reconnections. The test's client
-  checks each line against SPEC.md's rules, and its map is compared with a plain model after every
-  reply.
+- The rest of the order, and how playing steers it, against a plain model of the list above. That
+  includes that a `hold` counts as a `play`, and that a voice that isn't short changes nothing else.
+- That downloads finish despite damaged pieces, damaged hashes, reconnections and held voices. The
+  test's client checks each line against SPEC.md's rules, and its map and its cuts are compared with
+  plain models after every reply.
 - The error codes, a full server, idle clients and shutting down.
-- Several clients at once, the largest keyboard, and that those who are let in fit in memory.
+- Several clients at once, the largest keyboard, and that those who are let in fit in memory, with
+  every voice held.
 
 ## What's checked at run time
 
