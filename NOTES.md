@@ -1,7 +1,13 @@
 # Notes
 
 ## Open questions
-None.
+- Should a range given by `keys` outrank rules 5 and 8? "Send my keyboard's keys first" says that
+  recordings outside the range wait for every piece inside it, but it doesn't name those rules, so
+  they're kept. Two kinds of piece from outside therefore don't wait:
+  - The spread's beginnings. If they waited, so would `playable`, and a key at the range's edge, or
+    one reached by the octave button, could have no stand-in.
+  - Pieces for a short voice. If they waited, a held note would be cut, even one inside the range
+    whose stand-in is outside it.
 
 ## Rules that must always hold
 1. I'm never told to play a recording whose beginning I haven't received intact.
@@ -18,6 +24,9 @@ None.
    the spread's beginnings, and pieces for held notes that run out no later.
 9. I'm never told that a voice is cut while it still has verified sound to play, or once I've
    released it.
+10. Whatever ranges I give, I get the whole piano in the end.
+11. A range that takes in all of the piano's keys, or none of them, leaves the order as it is with no
+    range.
 
 ## Other rules
 - The operator sets the allowed pitch distance, and it's 3 semitones otherwise.
@@ -26,7 +35,10 @@ None.
   same.
 - The tails of played notes go ahead of the beginnings that are far from anything played.
 - Between equally urgent pieces, the later played goes first, and then the nearer to middle C. But
-  between short voices that run out together, the lowest goes first.
+  between short voices that run out together, those whose recordings are inside the range go first,
+  and then the lowest.
+- A recording outside the range goes ahead of one inside only where rule 5 or 8 demands it. So the
+  spread's beginnings inside the range go ahead of those outside, even one that covers a played note.
 - A voice can be short when all of its sound is sent, if what follows the sound in its file isn't.
 - A voice that has played all of its recording stays held until it's released or replaced.
 - Only `time` cuts a voice, and it goes by what's verified by then. So a voice that ran out is kept
@@ -47,5 +59,5 @@ None.
 - Only pieces and their hashes are checked. A client that skips a report may hear `wait` until it
   makes it or resumes.
 - The server remembers nothing of a client after its connection ends, not even what was played or
-  held, or the time.
+  held, the time or the range.
 - A client that's silent for a minute is disconnected, and can resume.
