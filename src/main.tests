@@ -531,6 +531,136 @@ test "voices and the time belong to their connection, and end with it" with scen
   })
 }
 
+// A file of two pieces. The first is its beginning, which has 556 ms of sound.
+fn short_file(key: Int) -> List<u8> {
+  wav_of(format_chunk(1000) + chunk("data", "{key}".repeat(578)))
+}
+
+// Runs `scenario` against a server that has a short file for each key from 60 up, at one strength.
+fn with_short_files(highest: Int, scenario: fn()) {
+  scenarios.run(main, autostart: false, settings: long_arguments, () => {
+    for key in 60..=highest { write_file("piano/{key}-1.wav", short_file(key)) }
+    start([])
+    scenario()
+  })
+}
+
+fn report_short(connection: Str, key: Int, size: Int) -> Text {
+  send(connection, report(key, 1, short_file(key)[..size]))
+}
+
+// Asks for one piece for each name. 65a is the first piece of 65-1, and 65b is the second.
+fn expect_pieces(connection: Str, names: Str) {
+  for name in names.words() {
+    key = name[..2].to_int() else panic("a name begins with its key")
+    offset = if name.ends_with("a") { 0 } else { 600 }
+    expected = concat(["piece {key} 1 {offset} 600\n", short_file(key)[offset..offset + 600]])
+    expect write_bytes(connection, "next\n", 1s).bytes() == expected
+  }
+}
+
+// Starts, and verifies the beginning of 63-1.
+fn begin_short(connection: Str) {
+  begin(connection)
+  expect_pieces(connection, "63a")
+  expect report_short(connection, 63, 600).ends_with("playable\nok\n")
+}
+
+test "the recordings outside a range wait for every piece inside it" with scenarios {
+  with_short_files(66, () => {
+    begin_short("a")
+    expect_ok("a", ["keys 65 66"])
+    expect_pieces("a", "65a 66a 65b 66b 60a")
+  })
+}
+
+test "played notes steer the order inside a range, and the order outside it" with scenarios {
+  with_short_files(66, () => {
+    begin_short("a")
+    expect_ok("a", ["keys 65 66", "play 66 1", "play 61 1"])
+    expect_pieces("a", "66a 65a 66b 65b 61a")
+
+    // This note is outside, and its neighbor 64 is inside.
+    begin_short("b")
+    expect_ok("b", ["keys 62 64", "play 66 1"])
+    expect_pieces("b", "64a 62a 64b 62b 63b 66a")
+  })
+}
+
+test "a later range replaces the earlier" with scenarios {
+  with_short_files(66, () => {
+    begin_short("a")
+    expect_ok("a", ["keys 66 66"])
+    expect_pieces("a", "66a")
+    expect_ok("a", ["keys 64 64"])
+    expect_pieces("a", "64a 64b 60a")
+  })
+}
+
+test "a damaged piece inside the range is sent again before any more outside it" with scenarios {
+  with_short_files(66, () => {
+    begin_short("a")
+    expect_ok("a", ["keys 66 66"])
+    expect_pieces("a", "66a 66b 60a")
+    expect report_short("a", 66, 600) == "map 65 1 66 1\nmap 66 1 66 1\nok\n"
+    expect send("a", "got 66 1 1200 {"0".repeat(64)}\n") == "damaged 66 1 600\n"
+    expect_pieces("a", "66b 61a")
+  })
+}
+
+test "a range may reach past the piano's keys, or miss them all" with scenarios {
+  with_short_files(66, () => {
+    for connection in ["a", "b", "c", "d"] { begin_short(connection) }
+    expect_ok("a", ["keys 66 127"])
+    expect_ok("b", ["keys 0 59"])
+    expect_ok("c", ["keys 0 127"])
+    expect_pieces("a", "66a")
+    for connection in ["b", "c", "d"] { expect_pieces(connection, "60a") }
+  })
+}
+
+test "a range may come before start, and complete still means the whole piano" with scenarios {
+  with_short_files(66, () => {
+    expect_ok("a", ["keys 63 64", "start"])
+    expect_pieces("a", "63a 64a 63b 64b 60a 61a 62a 65a 66a 60b 61b 62b 65b 66b")
+    for key in [63, 64] { expect report_short("a", key, 1200).ends_with("ok\n") }
+    expect send("a", "next\n") == "wait\n"
+    for key in [60, 61, 62, 65, 66] { expect report_short("a", key, 1200).ends_with("ok\n") }
+    expect send("a", "next\n") == "complete\n"
+  })
+}
+
+test "a bad range closes the connection, and the range that it had ends with it" with scenarios {
+  line = each("keys 66 65\n", "keys 60 128\n", "keys 60\n")
+  with_short_files(66, () => {
+    begin_short("a")
+    expect_ok("a", ["keys 66 66"])
+    expect_refusal("a", line, "bad_command")
+    begin_short("a")
+    expect_pieces("a", "60a")
+  })
+}
+
+test "the spread's beginnings don't wait for a range, but those inside it go first" with scenarios {
+  // The spread is 63, 70 and 77. Only 70 covers the range's lowest key.
+  with_short_files(80, () => {
+    expect_ok("a", ["keys 73 77", "play 73 1", "start"])
+    expect_pieces("a", "77a 70a 63a")
+    for key in [77, 70] { _ = report_short("a", key, 600) }
+    expect report_short("a", 63, 600).ends_with("playable\nok\n")
+    expect_pieces("a", "73a 74a 75a 73b 76a 74b 75b 76b 77b 71a")
+  })
+}
+
+test "a short voice doesn't wait for a range that its recording is outside" with scenarios {
+  key = each(65, 63)
+  with_short_files(66, () => {
+    begin_short("a")
+    expect_ok("a", ["keys 65 66", "hold 0 {key} 1 63 1 0"])
+    expect_pieces("a", "63b 65a 66a 65b 66b")
+  })
+}
+
 // Waits for the replies to all of the lines, which a simulation may delay. The catalog marks their
 // end.
 fn exchange(connection: Str, lines: Str, catalog: Str) -> List<u8> {

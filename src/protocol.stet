@@ -1,6 +1,6 @@
 // The lines that clients and the server send.
 import codec
-import ./keyboard { Keyboard, Note }
+import ./keyboard { KeyRange, Keyboard, Note }
 import ./library { Library }
 import ./recording { Digest, Piece }
 import ./voice { ClientTime, Voice }
@@ -17,6 +17,7 @@ pub type Command =
   | hold(VoiceNumber, Voice)
   | release(VoiceNumber)
   | time(ClientTime)
+  | keys(KeyRange)
 
 // A line of any reply but the catalog, a piece or a refusal.
 pub type Line =
@@ -60,6 +61,7 @@ pub fn parse_command(line: [u8]) -> Command? {
     )
     ["release", number] => :release(try parse_voice_number(number))
     ["time", time] => :time(try parse_time(time))
+    ["keys", low, high] => :keys(try KeyRange.parse(low, high))
     else => none
   }
 }

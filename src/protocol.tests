@@ -11,6 +11,10 @@ test "a held voice reads as it was written" (number: VoiceNumber, voice: Voice) 
   expect parse_command(line) == Command.hold(number, voice)
 }
 
+test "a range reads as it was written" (range: KeyRange) {
+  expect parse_command("keys {range.low} {range.high}") == Command.keys(range)
+}
+
 test "a command has just its own words" {
   command = each(
     "hello",
@@ -21,6 +25,7 @@ test "a command has just its own words" {
     "hold 0 60 2 61 1 0",
     "release 0",
     "time 0",
+    "keys 48 72",
   )
   expect parse_command(command) is not none
   expect parse_command(command + " 1") is none
@@ -34,6 +39,15 @@ test "a digest has 64 hex digits" {
 test "a note is a MIDI key and a strength from 1 to 127" {
   expect parse_command("play 60 2") == Command.play(middle_c)
   expect parse_command("play {each("128 1", "-1 1", "60 0", "60 128", "+60 1")}") is none
+}
+
+test "a range is two MIDI keys, with the lower first" {
+  (low, high) = each((0, 0), (0, 127), (127, 127))
+  expect parse_command("keys {low} {high}") == Command.keys(KeyRange { low, high })
+
+  ends =
+    each("66 65", "60 128", "128 128", "-1 60", "+48 72", "48 C5", "0 99999999999999999999", "")
+  expect parse_command("keys {ends}") is none
 }
 
 test "a voice is from 0 to 255, and a time is from 0 to 4294967295" {

@@ -1,13 +1,17 @@
 // Decides which recording's next piece a client gets.
 import ./download { Download, Progress }
 import ./interests { Interest, Interests, Level }
-import ./keyboard { Keyboard, Note }
+import ./keyboard { KeyRange, Keyboard, Note }
 import ./spread { Spread }
 import ./voices { Voices, has_short_voice, is_most_urgent }
 
 const middle_c = 60
 
-// The most urgent comes first. Short voices go between the first two.
+// The most urgent comes first. Short voices go between the spread's beginnings and the rest, and
+// neither waits for the musician's range, since notes would be silent if they did.
+type Tier = spread_inside | spread_outside | rest_inside | rest_outside
+
+// The order within a tier.
 type Stage =
   | spread_beginning
   | played_beginning
@@ -18,6 +22,7 @@ type Stage =
 
 // These compare field by field, and the least is sent first.
 data Priority {
+  tier: Int,
   stage: Int,
   depth: Int,  // Played notes are covered first, tails grow evenly, and strengths get ever finer.
   age: Int,    // This is less for a note that was played later.
@@ -27,7 +32,7 @@ data Priority {
 Priority is Ordered
 
 // Returns none once every piece has been sent.
-pub fn pick(download: Download, interests: Interests, voices: Voices) -> Note? {
+pub fn pick(download: Download, interests: Interests, voices: Voices, range: KeyRange) -> Note? {
   claim (result is none) == every _, progress in download.progress { progress.is_all_sent() }
   claim if result is some(note) {
     download.progress.get(note) is some(progress) and not progress.is_all_sent()
@@ -60,7 +65,7 @@ pub fn pick(download: Download, interests: Interests, voices: Voices) -> Note? {
     }
 
     if progress.is_all_sent() { continue }
-    priority = priority_of(note, progress, spread, interests.get(note))
+    priority = priority_of(note, progress, spread, range, interests.get(note))
     if best is some((_, least)) and least <= priority { continue }
     best = (note, priority)
   }
@@ -76,7 +81,13 @@ pub spec fn lacks_spread_beginning(download: Download, note: Note) -> Bool {
     and progress.sent < progress.recording.beginning_pieces
 }
 
-fn priority_of(note: Note, progress: Progress, spread: Spread, interest: Interest) -> Priority {
+fn priority_of(
+  note: Note,
+  progress: Progress,
+  spread: Spread,
+  range: KeyRange,
+  interest: Interest,
+) -> Priority {
   stage = stage_of(progress.is_beginning_sent(), spread.has(note), interest.level)
   depth = match stage {
     :spread_beginning => -interest.cover_turn
@@ -86,11 +97,19 @@ fn priority_of(note: Note, progress: Progress, spread: Spread, interest: Interes
   }
 
   Priority {
+    tier: Int(tier_of(stage, range.has(note))),
     stage: Int(stage),
     depth,
     age: -interest.turn,
     from_middle_c: (note.key - middle_c).abs(),
   }
+}
+
+table tier_of(stage: Stage, is_in_range: Bool) -> Tier {
+  :spread_beginning | true  => :spread_inside
+  :spread_beginning | false => :spread_outside
+  _                 | true  => :rest_inside
+  _                 | false => :rest_outside
 }
 
 table stage_of(is_tail: Bool, is_in_spread: Bool, level: Level) -> Stage {

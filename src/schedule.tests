@@ -1,4 +1,5 @@
 import ./holding { Holding }
+import ./keyboard { all_keys }
 import ./protocol { Command }
 import ./samples
 import ./session { Session }
@@ -20,7 +21,7 @@ fn Client.play(edit self, key: Int, strength: Int) {
 fn Client.receive(edit self, count: Int) -> List<Text> {
   var names = List<Text>()
   for _ in 0..count {
-    note = pick(@download, @interests, @voices) else break
+    note = pick(@download, @interests, @voices, all_keys) else break
     names.push("{note.key}-{note.strength}@{@download.take_piece(note).offset}")
   }
 
@@ -101,7 +102,7 @@ test "the first beginning sounds the latest note, whatever was played before" {
   }
 
   client.play(latest, each(1, 4))
-  expect pick(client.download, client.interests, client.voices) is some(first)
+  expect pick(client.download, client.interests, client.voices, all_keys) is some(first)
     and (first.key - latest).abs() <= max_shift
 }
 
@@ -115,8 +116,8 @@ test "while a played note is silent, each piece is in reach of one that was play
     client.play(56 + key % 15, 1 + strength % 7)
     if not takes_piece or played.all(at => is_in_reach(at, begun, max_shift)) { continue }
 
-    note =
-      pick(client.download, client.interests, client.voices) else panic("a note is still silent")
+    note = pick(client.download, client.interests, client.voices, all_keys)
+      else panic("a note is still silent")
     expect is_in_reach(note.key, played, max_shift)
     if client.download.take_piece(note).end() == 80 { begun.push(note.key) }
   }

@@ -1,7 +1,7 @@
 // Works out the reply to each of one client's commands, without touching the network or the disk.
 import ./download { Download, has_gone_back, recording_of, sent_pieces, verified_pieces }
 import ./interests { Interests }
-import ./keyboard { Keyboard, Note, Semitones }
+import ./keyboard { KeyRange, Keyboard, Note, Semitones, all_keys }
 import ./library { Library }
 import ./protocol { Command, Line, Refusal }
 import ./recording { Digest, Piece }
@@ -15,6 +15,7 @@ pub type Session {
   download: Download,
   interests: Interests = Interests(),
   voices: Voices,
+  range: KeyRange = all_keys,
   phase: Phase = :resuming,
 }
   claim @phase is :resuming or (@phase is :playable) == is_all_sounding(@download.map)
@@ -296,6 +297,7 @@ pub fn Session.answer(edit self, command: Command) -> Reply fails Refusal {
     :hold(number, voice) => :lines(@hold(number, voice))
     :release(number) => :lines(@release(number))
     :time(time) => :lines(@advance(time))
+    :keys(range) => :lines(@set_range(range))
   }
 }
 
@@ -308,7 +310,7 @@ fn Session.start(edit self) -> List<Line> {
 
 fn Session.next_piece(edit self) -> Reply fails Refusal {
   if @phase is :resuming { fail :not_started }
-  if schedule.pick(@download, @interests, @voices) is some(note) {
+  if schedule.pick(@download, @interests, @voices, @range) is some(note) {
     return :piece(note, @download.take_piece(note))
   }
 
@@ -339,6 +341,11 @@ fn Session.release(edit self, number: VoiceNumber) -> List<Line> {
 
 fn Session.advance(edit self, time: ClientTime) -> List<Line> {
   @voices.advance(time, @download).map(number => Line.cut(number)) + [:ok]
+}
+
+fn Session.set_range(edit self, range: KeyRange) -> List<Line> {
+  @range = range
+  [:ok]
 }
 
 fn Session.check_arrival(edit self, note: Note, size: Size, digest: Digest) -> List<Line>
