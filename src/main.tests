@@ -661,6 +661,30 @@ test "a short voice doesn't wait for a range that its recording is outside" with
   })
 }
 
+test "a range breaks a tie between short voices, but the one that runs out first still goes first"
+    with scenarios {
+  // Both notes are inside the range, but the lower voice's recording is outside it.
+  (time, pieces) = each((0, "65b 63b"), (1, "63b 65b"))
+  with_short_files(66, () => {
+    begin_short("a")
+    _ = report_short("a", 65, 600)
+    expect_ok("a", ["keys 64 66", "hold 2 64 1 63 1 0", "hold 5 66 1 65 1 {time}"])
+    expect_pieces("a", pieces)
+  })
+}
+
+test "a voice that has just enough sound isn't short, inside a range or outside it" with scenarios {
+  keys = each("keys 60 63", "keys 60 62")
+  with_long_files(66, () => {
+    begin_long("a")
+    _ = verify_long("a", 63, 1200)
+    expect_ok("a", [keys, "hold 0 63 1 63 1 0", "time 156"])
+    expect_long_piece("a", 61, 0)
+    expect_ok("a", ["time 157"])
+    expect_long_piece("a", 63, 1200)
+  })
+}
+
 // Waits for the replies to all of the lines, which a simulation may delay. The catalog marks their
 // end.
 fn exchange(connection: Str, lines: Str, catalog: Str) -> List<u8> {

@@ -48,7 +48,7 @@ pub fn pick(download: Download, interests: Interests, voices: Voices, range: Key
   // After those, nothing goes ahead of the short voice that runs out first.
   claim if has_short_voice(voices, download) {
     result is some(note)
-      and (lacks_spread_beginning(download, note) or is_most_urgent(voices, download, note))
+      and (lacks_spread_beginning(download, note) or is_most_urgent(voices, download, range, note))
   }
 
   spread = Spread.of(download.map)
@@ -72,7 +72,7 @@ pub fn pick(download: Download, interests: Interests, voices: Voices, range: Key
 
   (usual, priority) = try best
   if priority.stage == Int(Stage.spread_beginning) { return usual }
-  voices.most_urgent(download) else usual
+  voices.most_urgent(download, range) else usual
 }
 
 pub spec fn lacks_spread_beginning(download: Download, note: Note) -> Bool {

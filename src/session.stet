@@ -225,7 +225,8 @@ pub fn Session.answer(edit self, command: Command) -> Reply fails Refusal {
 
   // While a voice is short, only those beginnings go ahead of the one that runs out first.
   claim if succeeds and result is :piece(note, _) and has_short_voice(old @voices, old @download) {
-    lacks_spread_beginning(old @download, note) or is_most_urgent(old @voices, old @download, note)
+    lacks_spread_beginning(old @download, note)
+      or is_most_urgent(old @voices, old @download, @range, note)
   }
 
   // No piece is skipped: it counts as sent only once it has been handed out or verified.

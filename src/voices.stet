@@ -1,6 +1,6 @@
 // The notes that one client is holding, and the time on its clock.
 import ./download { Download, recording_of, sent_pieces, verified_pieces }
-import ./keyboard { Note }
+import ./keyboard { KeyRange, Note }
 import ./voice { ClientTime, Voice, end_of, has_played, rounding_takes_no_sound, sound_bytes }
 
 pub type VoiceNumber = Int where 0 <= it <= 255
@@ -32,16 +32,22 @@ pub spec fn short_at(voices: Voices, download: Download, number: Int) -> Int? {
   }
 }
 
-// Whether this is the recording of a short voice, and every other short one runs out later, or at
-// the same time and has a higher number.
-pub spec fn is_most_urgent(voices: Voices, download: Download, source: Note) -> Bool {
+// Whether this is the recording of the short voice that runs out first. A tie goes to a recording
+// inside the range, and then to the lowest number.
+pub spec fn is_most_urgent(
+  voices: Voices,
+  download: Download,
+  range: KeyRange,
+  source: Note,
+) -> Bool {
   any number in 0..256 {
     voices.held[number] is some(voice)
       and voice.source == source
       and short_at(voices, download, number) is some(end)
       and every other in 0..256 {
-        if short_at(voices, download, other) is some(other_end) {
-          (end, number) <= (other_end, other)
+        if voices.held[other] is some(rival)
+            and short_at(voices, download, other) is some(other_end) {
+          (end, not range.has(source), number) <= (other_end, not range.has(rival.source), other)
         }
       }
   }
@@ -101,14 +107,14 @@ fn is_cut_off(voice: Voice, download: Download, now: ClientTime) -> Bool {
     and voice.runs_out(recording, progress.verified) < now
 }
 
-// Returns the recording of the short voice that runs out first, and of the lowest in a tie.
-pub fn Voices.most_urgent(self, download: Download) -> Note? {
+// Returns the recording of the short voice that should be served first.
+pub fn Voices.most_urgent(self, download: Download, range: KeyRange) -> Note? {
   claim (result is not none) == has_short_voice(self, download)
-  claim if result is some(source) { is_most_urgent(self, download, source) }
+  claim if result is some(source) { is_most_urgent(self, download, range, source) }
 
   // Voices run out on whole milliseconds, so rounding up lets in no more of them.
   var soonest = @now + @ahead.micros().ceil_div(1000)
-  var source: Note? = none
+  var source: Note? = none, is_source_outside = false
   spec var chosen = 0
   for number, slot in @held {
     invariant if source is some(note) {
@@ -116,13 +122,15 @@ pub fn Voices.most_urgent(self, download: Download) -> Note? {
         and @held[chosen] is some(voice)
         and voice.source == note
         and short_at(self, download, chosen) == soonest
+        and is_source_outside != range.has(note)
     } else {
-      soonest == @now + @ahead.micros().ceil_div(1000)
+      soonest == @now + @ahead.micros().ceil_div(1000) and not is_source_outside
     }
 
     invariant every other in 0..number {
-      if short_at(self, download, other) is some(end) {
-        source is not none and (soonest, chosen) <= (end, other)
+      if @held[other] is some(rival) and short_at(self, download, other) is some(end) {
+        source is not none
+          and (soonest, is_source_outside, chosen) <= (end, not range.has(rival.source), other)
       }
     }
 
@@ -130,9 +138,11 @@ pub fn Voices.most_urgent(self, download: Download) -> Note? {
     progress = download.progress_of(voice.source)
     if progress.is_all_sent() { continue }
     runs_out = voice.runs_out(progress.recording, progress.sent)
-    if runs_out < soonest {
+    is_outside = not range.has(voice.source)
+    if (runs_out, is_outside) < (soonest, is_source_outside) {
       soonest = runs_out
       source = voice.source
+      is_source_outside = is_outside
       spec chosen = number
     }
   }
