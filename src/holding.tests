@@ -1,5 +1,5 @@
-// A plain model of one connection's voices, for the files in ./samples. It follows the commands and
-// their replies, and shares no arithmetic with the server.
+// A plain model of one connection's voices and range, for the files in ./samples. It follows the
+// commands and their replies, and shares no arithmetic with the server.
 import ./keyboard { Note }
 import ./protocol { Command, Line }
 import ./session { Reply }
@@ -8,9 +8,11 @@ import ./voice { Voice }
 pub data Holding {
   ahead: Int,  // In milliseconds.
   now: Int = 0,
+  range: (Int, Int) = (0, 127),
   voices: Map<Int, Voice> = Map(),
   sent: Map<Note, Int> = Map(),  // These two count each file's bytes.
   verified: Map<Note, Int> = Map(),
+  order: List<Note> = [],  // The recording of each piece so far.
 }
 
 const file_size = 144
@@ -24,6 +26,8 @@ fn runs_out(voice: Voice, bytes: Map<Note, Int>) -> Int {
   voice.since + length * 10_000 / speeds[4 + voice.note.key - voice.source.key]
 }
 
+pub fn Holding.is_outside(self, note: Note) -> Bool { note.key < @range.0 or note.key > @range.1 }
+
 // The recording of the short voice that should be served first.
 pub fn Holding.shortest(self) -> Note? {
   short = @voices.keys().filter(number => {
@@ -31,7 +35,11 @@ pub fn Holding.shortest(self) -> Note? {
     @sent[voice.source] < file_size and runs_out(voice, @sent) < @now + @ahead
   })
 
-  first = try short.min_by(number => (runs_out(@voices[number], @sent), number))
+  first = try short.min_by(number => {
+    voice = @voices[number]
+    (runs_out(voice, @sent), @is_outside(voice.source), number)
+  })
+
   @voices[first].source
 }
 
@@ -54,7 +62,11 @@ pub fn Holding.hear(edit self, command: Command, reply: Reply) {
         }
       }
     }
-    (:next, :piece(note, piece)) => @sent[note] = piece.offset + piece.size
+    (:keys(range), _) => @range = (range.low, range.high)
+    (:next, :piece(note, piece)) => {
+      @sent[note] = piece.offset + piece.size
+      @order.push(note)
+    }
     (:got(note, size, _), :lines([.., :ok])) => {
       @verified[note] = max(@verified.get(note) else 0, size)
       @sent[note] = max(@sent.get(note) else 0, size)
@@ -67,6 +79,8 @@ pub fn Holding.hear(edit self, command: Command, reply: Reply) {
 
   if reply is :lines(lines) {
     expect lines.filter(line => line is :cut(_)) == expected
-    if command is :hold(_, _) | :release(_) | :time(_) { expect lines == expected + [:ok] }
+    if command is :hold(_, _) | :release(_) | :time(_) | :keys(_) {
+      expect lines == expected + [:ok]
+    }
   }
 }

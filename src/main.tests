@@ -738,6 +738,20 @@ test "clients that hold notes at once are each told of their own cuts" with scen
   })
 }
 
+test "clients that give ranges at once are each sent their own keys first" with scenarios {
+  with_short_files(66, () => {
+    catalog = send("a", "hello\n")
+    replies = simulate(only: [], () => tasks.map_index(3, i => {
+      _ = exchange("client-{i}", "keys {64 + i} {64 + i}\nstart\nnext\n", catalog)
+      exchange("client-{i}", "next\n", catalog)
+    }))
+
+    for i, reply in replies {
+      expect reply == concat(["piece {64 + i} 1 0 600\n", short_file(64 + i)[..600]])
+    }
+  })
+}
+
 test "a bad line closes the connection" with scenarios {
   with_server(() => {
     expect_refusal("a", "sing\nhello\n", "bad_command")

@@ -164,20 +164,30 @@ fn rank(note: Note, sent: Int, plays: [Note]) -> (Int, Int, Int, Int) {
   (group, depth, -(played else near else -1), (note.key - 60).abs())
 }
 
+// The recordings that needn't wait for any other, if no voice is short.
+fn contenders(sent: Map<Note, Int>, holding: Holding) -> List<Note> {
+  unsent = sent.keys().filter(note => sent[note] < 4)
+  spread = unsent.filter(note => rank(note, sent[note], []).0 == 1)
+  allowed = if spread.is_empty() { unsent } else { spread }
+  inside = allowed.filter(note => not holding.is_outside(note))
+  if inside.is_empty() { allowed } else { inside }
+}
+
 fn expect_most_urgent(
   edit session: Session,
   edit sent: Map<Note, Int>,
   edit holding: Holding,
   plays: [Note],
 ) {
-  ranks = sent.filter_map((note, count) => if count < 4 { rank(note, count, plays) } else { none })
+  notes = contenders(sent, holding)
+  ranks = notes.map(note => rank(note, sent[note], plays))
   reply = session.answer(:next)
   if reply is :piece(note, piece) {
     expect piece.offset == 40 * sent[note]
     if holding.shortest() is some(shortest) and ranks.all(other => other.0 > 1) {
       expect note == shortest
     } else {
-      expect rank(note, sent[note], plays) == ranks.min()
+      expect notes.has(note) and rank(note, sent[note], plays) == ranks.min()
     }
 
     holding.hear(:next, reply)
@@ -214,16 +224,20 @@ test "each piece is the most urgent, whatever has been played" (
   expect sent.all((_, count) => count == 4)
 }
 
-test "each piece is the most urgent, whatever is held" (
-  ahead: UpToSix,
-  steps: List<(UpToSix, UpToSix, UpToSix, UpToSix)>,
-) {
+type HeldStep { key: UpToSix, strength: UpToSix, wait: UpToSix, count: UpToSix }
+
+// Each step holds a note, and gives the next of the ranges if any is left. Returns the recording of
+// each piece, in the order that they came.
+fn download_while_holding(ahead: UpToSix, steps: [HeldStep], ranges: [KeyRange]) -> List<Note> {
   library = samples.library_of(seven_by_seven)
   var holding = Holding { ahead: 160 + 200 * ahead }
   var session = Session(library, 1, Duration.from_ms(holding.ahead))
   var sent = Map.of(seven_by_seven.notes(), note => (note, 0)), plays = List<Note>()
   _ = session.answer(:start)
-  for (key, strength, wait, count) in steps {
+  for at, step in steps {
+    HeldStep { key, strength, wait, count } = step
+    if ranges.get(at) is some(range) { holding.hear(:keys(range), session.answer(:keys(range))) }
+
     // The client turns out to have the beginning of a recording that's in reach, and holds that.
     note = Note { key: 57 + key, strength: 1 + strength }
     source = Note { key: (note.key + strength % 3 - 1).clamp(57, 63), strength: 1 + count }
@@ -246,4 +260,27 @@ test "each piece is the most urgent, whatever is held" (
   }
 
   expect sent.all((_, count) => count == 4)
+  holding.order
+}
+
+test "each piece is the most urgent, whatever is held" (ahead: UpToSix, steps: List<HeldStep>) {
+  _ = download_while_holding(ahead, steps, [])
+}
+
+test "each piece is the most urgent, whatever ranges are given" (
+  ahead: UpToSix,
+  steps: List<(HeldStep, UpToSix, UpToSix)>,
+) {
+  ranges = steps.map(((_, low, width)) => KeyRange { low: 57 + low, high: 57 + low + width })
+  _ = download_while_holding(ahead, steps.map(step => step.0), ranges)
+}
+
+test "a range with all of the piano's keys or none leaves the order alone" (
+  ahead: UpToSix,
+  steps: List<HeldStep>,
+  choice: UpToSix,
+) {
+  (low, high) = [(57, 63), (0, 63), (57, 127), (0, 127), (0, 56), (64, 127), (0, 0)][choice]
+  expect download_while_holding(ahead, steps, [KeyRange { low, high }])
+    == download_while_holding(ahead, steps, [])
 }

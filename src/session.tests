@@ -60,7 +60,11 @@ fn Link.send(edit self, lines: Str) {
   for line in lines.lines() {
     command = protocol.parse_command(line) else panic("the player sends commands")
     reply = @session.answer(command)
-    if command is :next { @expect_short_voice_first(reply) }
+    if command is :next {
+      @expect_short_voice_first(reply)
+      @expect_range_first(reply)
+    }
+
     match reply {
       :catalog => {}
       :lines(answer) => @player.receive(protocol.write_lines(answer))
@@ -86,6 +90,16 @@ fn Link.expect_short_voice_first(self, reply: Reply) {
   }
 }
 
+fn Link.expect_range_first(self, reply: Reply) {
+  :piece(note, piece) = reply else return
+  spread = Spread { keyboard: five_keys, max_shift: @player.max_shift }
+  is_excused = (spread.has(note) and piece.offset < 80) or @holding.shortest() == note
+  if @holding.is_outside(note) and not is_excused {
+    expect five_keys.notes()
+      .all(other => @holding.is_outside(other) or @holding.sent.get(other) == 144)
+  }
+}
+
 fn Link.expect_map_of_model(self) {
   for key in 60..=64 {
     for strength in 1..=2 {
@@ -105,6 +119,7 @@ type Step =
   | hold(number: Few, key: Few, is_loud: Bool, wait: Few)
   | release(Few)
   | wait(Few)
+  | keys(low: Few, width: Few)
   | damage
   | damage_hash
   | start_again
@@ -128,6 +143,7 @@ fn Link.take_step(edit self, step: Step) {
       @send(line)
     }
     :wait(wait) => @send("time {@holding.now + waits[wait]}\n")
+    :keys(low, width) => @send("keys {60 + low} {60 + low + width}\n")
     :damage => @player.damages_next_piece = true
     :damage_hash => @player.damages_next_hash = true
     :start_again => {
