@@ -51,16 +51,22 @@ pub fn pick(download: Download, interests: Interests, voices: Voices, range: Key
       and (lacks_spread_beginning(download, note) or is_most_urgent(voices, download, range, note))
   }
 
+  // Nothing else from outside the range goes ahead of a piece inside it.
+  claim if result is some(note) {
+    every other: Note { not must_wait_for(download, voices, range, note, other) }
+  }
+
   spread = Spread.of(download.map)
   var best: (Note, Priority)? = none
   for note, progress in download.progress {
     invariant if best is some((chosen, least)) {
-      least.stage >= 0 and (least.stage == 0) == lacks_spread_beginning(download, chosen)
+      (least.stage == 0) == lacks_spread_beginning(download, chosen)
+        and least.tier == tier_number(download, range, chosen)
     }
 
     invariant every other: Note {
-      if lacks_spread_beginning(download, other) and not _rest.has(other) {
-        best is some((_, least)) and least.stage == 0
+      if has_unsent_piece(download, other) and not _rest.has(other) {
+        best is some((_, least)) and least.tier <= tier_number(download, range, other)
       }
     }
 
@@ -79,6 +85,31 @@ pub spec fn lacks_spread_beginning(download: Download, note: Note) -> Bool {
   Spread.of(download.map).has(note)
     and download.progress.get(note) is some(progress)
     and progress.sent < progress.recording.beginning_pieces
+}
+
+// A recording outside the range waits for one inside it, unless it's needed for the spread or for a
+// short voice. A beginning in the spread still waits for the others in the spread.
+pub spec fn must_wait_for(
+  download: Download,
+  voices: Voices,
+  range: KeyRange,
+  note: Note,
+  other: Note,
+) -> Bool {
+  if range.low <= note.key <= range.high or not (range.low <= other.key <= range.high) {
+    return false
+  }
+
+  if lacks_spread_beginning(download, note) { return lacks_spread_beginning(download, other) }
+  has_unsent_piece(download, other) and not is_most_urgent(voices, download, range, note)
+}
+
+spec fn has_unsent_piece(download: Download, note: Note) -> Bool {
+  download.progress.get(note) is some(progress) and progress.sent < progress.recording.pieces.size
+}
+
+spec fn tier_number(download: Download, range: KeyRange, note: Note) -> Int {
+  2 * Int(not lacks_spread_beginning(download, note)) + Int(not range.has(note))
 }
 
 fn priority_of(

@@ -5,7 +5,7 @@ import ./keyboard { KeyRange, Keyboard, Note, Semitones, all_keys }
 import ./library { Library }
 import ./protocol { Command, Line, Refusal }
 import ./recording { Digest, Piece }
-import ./schedule { lacks_spread_beginning }
+import ./schedule { lacks_spread_beginning, must_wait_for }
 import ./spread { Spread }
 import ./stand_ins { StandIns, is_as_good }
 import ./voice { ClientTime, Voice }
@@ -79,6 +79,7 @@ pub fn Session.new(library: Library, max_shift: Semitones, ahead: Duration) -> S
   claim result.download.map.keyboard == library.keyboard
   claim result.voices.ahead == ahead and result.voices.now == 0
   claim every slot in result.voices.held { slot is none }
+  claim result.range.low == 0 and result.range.high == 127
   claim every note: Note {
     recording_of(result.download, note) == library.recordings.get(note)
       and verified_pieces(result.download, note) == 0
@@ -227,6 +228,20 @@ pub fn Session.answer(edit self, command: Command) -> Reply fails Refusal {
   claim if succeeds and result is :piece(note, _) and has_short_voice(old @voices, old @download) {
     lacks_spread_beginning(old @download, note)
       or is_most_urgent(old @voices, old @download, @range, note)
+  }
+
+  // Nothing else from outside the range goes ahead of a piece inside it.
+  claim if succeeds and result is :piece(note, _) {
+    every other: Note {
+      not must_wait_for(old @download, old @voices, @range, note, other)
+    }
+  }
+
+  // `keys` replaces the range and does nothing more, and no other command changes it.
+  claim if command is :keys(range) {
+    succeeds and lines_of(result) == [:ok] and identical(self, Session { ..old self, range })
+  } else {
+    @range == old @range
   }
 
   // No piece is skipped: it counts as sent only once it has been handed out or verified.
