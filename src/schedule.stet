@@ -1,7 +1,7 @@
 // Decides which recording's next piece a client gets.
 import ./download { Download, Progress }
 import ./interests { Interest, Interests, Level }
-import ./keyboard { KeyRange, Keyboard, Note }
+import ./keyboard { KeyRange, Keyboard, Note, all_keys }
 import ./spread { Spread }
 import ./voices { Voices, has_short_voice, is_most_urgent }
 
@@ -56,9 +56,29 @@ pub fn pick(download: Download, interests: Interests, voices: Voices, range: Key
     every other: Note { not must_wait_for(download, voices, range, note, other) }
   }
 
+  // Unless it's for a short voice, the piece has the least priority.
+  claim if result is some(note)
+      and (lacks_spread_beginning(download, note) or not has_short_voice(voices, download)) {
+    any at, entry in download.progress.entry_list() {
+      entry.key == note and is_first_of(download, interests, range, at, download.progress.size)
+    }
+  }
+
   spread = Spread.of(download.map)
   var best: (Note, Priority)? = none
+  spec var seen = 0
+  spec var best_at = 0
   for note, progress in download.progress {
+    invariant seen == download.progress.size - _rest.size()
+    invariant if best is some((chosen, least)) {
+      0 <= best_at < seen
+        and download.progress.entry_list()[best_at].key == chosen
+        and priority_at(download, interests, range, best_at) == least
+        and is_first_of(download, interests, range, best_at, seen)
+    } else {
+      every at in 0..seen { priority_at(download, interests, range, at) is none }
+    }
+
     invariant if best is some((chosen, least)) {
       (least.stage == 0) == lacks_spread_beginning(download, chosen)
         and least.tier == tier_number(download, range, chosen)
@@ -70,15 +90,36 @@ pub fn pick(download: Download, interests: Interests, voices: Voices, range: Key
       }
     }
 
+    spec seen += 1
     if progress.is_all_sent() { continue }
     priority = priority_of(note, progress, spread, range, interests.get(note))
     if best is some((_, least)) and least <= priority { continue }
     best = (note, priority)
+    spec best_at = seen - 1
   }
 
   (usual, priority) = try best
   if priority.stage == Int(Stage.spread_beginning) { return usual }
   voices.most_urgent(download, range) else usual
+}
+
+// A range that takes in all of the piano's keys, or none of them, leaves the order alone. Nothing
+// calls this. It isn't a lemma, since that would have to prove that `pick` never panics too.
+pub fn all_or_none_changes_nothing(
+  download: Download,
+  interests: Interests,
+  voices: Voices,
+  range: KeyRange,
+) -> Bool {
+  claim if takes_all_or_none(range, download.map.keyboard) { result }
+
+  pick(download, interests, voices, range) == pick(download, interests, voices, all_keys)
+}
+
+spec fn takes_all_or_none(range: KeyRange, keyboard: Keyboard) -> Bool {
+  (range.low <= keyboard.lowest and keyboard.highest <= range.high)
+    or range.high < keyboard.lowest
+    or keyboard.highest < range.low
 }
 
 pub spec fn lacks_spread_beginning(download: Download, note: Note) -> Bool {
@@ -102,6 +143,33 @@ pub spec fn must_wait_for(
 
   if lacks_spread_beginning(download, note) { return lacks_spread_beginning(download, other) }
   has_unsent_piece(download, other) and not is_most_urgent(voices, download, range, note)
+}
+
+// The priority of the recording at this position in the download, if it has an unsent piece.
+spec fn priority_at(
+  download: Download,
+  interests: Interests,
+  range: KeyRange,
+  at: Int,
+) -> Priority? {
+  entry = try download.progress.entry_list().get(at)
+  if entry.value.is_all_sent() { return none }
+  priority_of(entry.key, entry.value, Spread.of(download.map), range, interests.get(entry.key))
+}
+
+// Whether it has the least priority of the first `count` recordings, and is the earliest in a tie.
+spec fn is_first_of(
+  download: Download,
+  interests: Interests,
+  range: KeyRange,
+  at: Int,
+  count: Int,
+) -> Bool {
+  priority_at(download, interests, range, at) is some(least) and every other in 0..count {
+    if priority_at(download, interests, range, other) is some(priority) {
+      (least, at) <= (priority, other)
+    }
+  }
 }
 
 spec fn has_unsent_piece(download: Download, note: Note) -> Bool {

@@ -1,5 +1,4 @@
 import ./holding { Holding }
-import ./keyboard { all_keys }
 import ./protocol { Command }
 import ./samples
 import ./session { Session }
