@@ -1,6 +1,6 @@
 // Runs the built server at its limits: every key at every strength, the widest shift and the
 // largest pieces. A crowd of clients starts, and then one downloads everything with
-// every voice held.
+// every voice held, and its own 25 keys first.
 import codec
 import exec
 import io
@@ -37,8 +37,8 @@ fn hold_every_voice(edit connection: Connection) {
 
 fn download(socket: net.Conn) {
   var connection = listener.wrap_outgoing(socket.id(), 60s)
-  var listed = 0, cuts = 0, map = Map<(Int, Int), (Int, Int)>()
-  connection.send("hello\nstart\nnext\n")
+  var listed = 0, cuts = 0, inside = 0, map = Map<(Int, Int), (Int, Int)>()
+  connection.send("hello\nkeys 48 72\nstart\nnext\n")
   loop {
     line = read_line(edit connection)
     numbers = line.words().filter_map(word => word.to_int())
@@ -47,6 +47,12 @@ fn download(socket: net.Conn) {
       ("map", [key, strength, from_key, from_strength]) =>
         map[(key, strength)] = (from_key, from_strength)
       ("piece", [key, strength, offset, size]) => {
+        if 48 <= key <= 72 {
+          inside += 1
+        } else if (key, strength) != (127, 64) and inside != 25 * 127 {
+          panic("a piece outside the range didn't wait")
+        }
+
         file = wav_file(key, strength)
         if connection.read_exact(size) != file[offset..offset + size] { panic("a piece is wrong") }
         digest = codec.hex(sha256.sha256(file[..offset + size]))
