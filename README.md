@@ -18,7 +18,7 @@ In another terminal, download it as a musician who has played key 61 at strength
     1344924 bytes: 61-3 plays 61-3
     16907616 bytes: complete
 
-The demo client saves the files and can resume, but makes no sound and holds no notes.
+The demo client saves the files and can resume, but makes no sound, holds no notes and gives no range.
 
 A piano is a folder of files named `KEY-STRENGTH.wav`. Keys are MIDI numbers, from 0 to 127, and
 strengths count up from 1, the softest, to at most 127. A *note* is a key at one strength. The server
@@ -42,6 +42,9 @@ reads all of the files before it listens, which took 17 s for 10 GB, and keeps o
 5. The tails of played notes, growing evenly.
 6. The other beginnings: every key at the middle strength, and then ever finer strengths.
 7. The other tails, growing evenly.
+
+If the client has given [its keys](#a-smaller-keyboard), steps 3 to 7 are done for the recordings inside
+that range, and then for those outside. Those inside also go first within step 1, and in step 2's ties.
 
 ## The stand-ins
 
@@ -70,6 +73,7 @@ ahead to keep the link busy.
 | `hold VOICE KEY STRENGTH FROM_KEY FROM_STRENGTH TIME` | `ok` |
 | `release VOICE` | `ok`, even if it was free |
 | `time TIME` | `cut VOICE` for each voice that has run out, lowest first, then `ok` |
+| `keys LOW HIGH` | `ok` |
 
 - **The map** comes as lines of `map KEY STRENGTH FROM_KEY FROM_STRENGTH`: for that note, play that
   recording, shifted by KEY − FROM_KEY semitones. The line `playable` follows once, when every note
@@ -84,6 +88,27 @@ ahead to keep the link busy.
   beginning, and the map could be worse than before.
 - **`error CODE MESSAGE`** closes the connection. The codes are `bad_command`, `too_long`,
   `not_started`, `no_such_note`, `no_such_piece`, `no_such_stand_in`, `unreadable` and `full`.
+
+## A smaller keyboard
+
+`keys LOW HIGH` says which keys the musician can reach, so that their recordings come first. With
+`keys 48 72`, those 25 keys of 88 are finished after about 17 minutes of an hour's download.
+
+The *range* has both ends, at every strength. Each end is from 0 to 127, and LOW is at most HIGH, or
+it's a `bad_command`. The range may reach past the piano's keys. If it takes in all of them or none, it
+changes nothing. Until one is given, it's 0 to 127.
+
+- **Send it on every connection,** since the range ends with its connection. It may come before `start`.
+- **Send it again when the keys move,** as with an octave button. The new range replaces the old, from
+  the following `next` on.
+- **Recordings outside it wait** until every piece inside has been sent, and a piece that has to be sent
+  again counts as unsent. You can still `play` a note that's outside. It steers the order on both
+  sides, but its own recording waits too.
+- **Two things don't wait:** the spread's beginnings, so that every note still sounds as early, and
+  pieces for a [short voice](#held-notes), so that a held note isn't cut because its recording is
+  outside. Even a key inside the range may need either, since its stand-in can be outside.
+- **The rest is still about the whole piano:** the map, `hello`, `playable`, `wait` and `complete`. No
+  line says that the range is finished, so compare what's verified with the sizes from `hello`.
 
 ## Held notes
 
@@ -157,7 +182,12 @@ These hold of the lines that a connection is sent, whatever commands the client 
 - No other piece is chosen while part of a beginning in the spread is unsent, and once those
   beginnings are verified, every note sounds.
 - While a voice is short, the piece that's chosen is part of a beginning in the spread, or else the
-  next piece for the short voice that runs out first, and for the lowest in a tie.
+  next piece for the short voice that runs out first. A tie goes to a recording inside the range, and
+  then to the lowest voice.
+- While a piece inside the range is unsent, none outside it is chosen, unless it's for that voice or is
+  part of a beginning in the spread. Among those beginnings, the ones inside go first.
+- The range is the last that was given, or else 0 to 127. `keys` gets `ok` and changes nothing else, so
+  no range makes a piece get skipped, or `wait` or `complete` come early.
 - Only `time` gets `cut` lines. They name, lowest first, exactly the held voices that have played all
   of their verified sound and lack some of the rest. Rounding never cuts a voice early, and one that's
   been released or cut isn't named until it's held again.
@@ -172,6 +202,8 @@ And of the rest:
   or else all of its sound.
 - A map that's rebuilt from at least the same beginnings is no worse, unless the piano's keys or
   strengths have changed, or `--max-shift` was lowered.
+- With a range that takes in all of the piano's keys or none, the scheduler chooses just the piece that
+  it would with 0 to 127.
 
 ### Where the proofs stop
 
@@ -196,10 +228,11 @@ And of the rest:
 - Telling a whole file from one that's cut short, at every cut of generated files.
 - Parsing options and commands, the reply to `hello`, and reading a piece from the right place.
 - The rest of the order, and how playing steers it, against a plain model of the list above. That
-  includes that a `hold` counts as a `play`, and that a voice that isn't short changes nothing else.
-- That downloads finish despite damaged pieces, damaged hashes, reconnections and held voices. The
-  test's client checks each line against SPEC.md's rules, and its map and its cuts are compared with
-  plain models after every reply.
+  includes that a `hold` counts as a `play`, that a voice that isn't short changes nothing else, and
+  the order on each side of a range.
+- That downloads finish despite damaged pieces, damaged hashes, reconnections, held voices and changing
+  ranges. The test's client checks each line against SPEC.md's rules, and its map and its cuts are
+  compared with plain models after every reply.
 - The error codes, a full server, idle clients and shutting down.
 - Several clients at once, the largest keyboard, and that those who are let in fit in memory, with
   every voice held.
