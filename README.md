@@ -159,7 +159,8 @@ Each octave up doubles the speed, and each octave down halves it, so 3 semitones
 
 ## What's proved
 
-These hold of the lines that a connection is sent, whatever commands the client sends:
+These hold of the answers that the server works out for one connection, whatever commands the client
+sends:
 
 - From the first `start` on, a client that applies each `map` line has exactly the server's map, and
   every `start` gives all of it.
@@ -172,10 +173,10 @@ These hold of the lines that a connection is sent, whatever commands the client 
 - `complete` answers `next` exactly when every piece is verified, and by then every note has been
   told to play its own recording.
 - Pieces count as verified only when a hash of the client's that covers them has matched the
-  server's. A match is enough, until sending has gone back in that recording. After that, it counts
-  exactly when it's for the first unverified piece, and that piece has been sent again. A report of
-  a real piece never gets an `error`. It gets `ok` if it's right and the piece is verified, and
-  otherwise `damaged` with the size that is.
+  server's. A match is enough, unless damage has made sending go back in that recording. From then
+  on, it counts only for the first unverified piece, once that piece has been sent again.
+- A `got` for a real piece is answered `ok` if its hash is right and the piece is now verified.
+  Otherwise it's answered `damaged`, with the number of bytes that are verified.
 - After `start`, `next` chooses a piece for as long as any is unsent, and skips none that's
   unverified. If a recording's first unverified piece is reported damaged, sending goes back to it.
 - The piece that's chosen is sent under its own key, strength, offset and size, with that many bytes.
@@ -184,8 +185,9 @@ These hold of the lines that a connection is sent, whatever commands the client 
 - While a voice is short, the piece that's chosen is part of a beginning in the spread, or else the
   next piece for the short voice that runs out first. A tie goes to a recording inside the range, and
   then to the lowest voice.
-- While a piece inside the range is unsent, none outside it is chosen, unless it's for that voice or is
-  part of a beginning in the spread. Among those beginnings, the ones inside go first.
+- While a piece inside the range is unsent, none outside it is chosen, unless it's for the short voice
+  that runs out first, or is part of a beginning in the spread. Among those beginnings, the ones
+  inside go first.
 - The range is the last that was given, or else 0 to 127. `keys` gets `ok` and changes nothing else, so
   no range makes a piece get skipped, or `wait` or `complete` come early.
 - Only `time` gets `cut` lines. They name, lowest first, exactly the held voices that have played all
@@ -203,24 +205,26 @@ And of the rest:
 - A map that's rebuilt from at least the same beginnings is no worse, unless the piano's keys or
   strengths have changed, or `--max-shift` was lowered.
 - With a range that takes in all of the piano's keys or none, the scheduler chooses just the piece that
-  it would with 0 to 127.
+  it would with 0 to 127. That `next` tells it what was played, and sends its choice, is only tested.
 
 ### Where the proofs stop
 
-- They begin with a parsed command, and end with the bytes that are handed to the connection. They
-  cover the spelling of `map`, `playable`, `piece`, `damaged`, `cut`, `wait`, `complete` and `ok`,
-  but not the reply to `hello` or an `error` line. Of a piece's bytes, they say only that the CRC
-  was checked.
-- They're about one connection, and that its loop carries each command's changes on to the next is
-  only tested. Across a reconnection, the client has to report its beginnings.
-- The one about a file supposes that nothing changes it while the server starts, and takes the
-  sound's position and rate as they were found in its header. That `--beginning` and `--piece-bytes`
-  reach it is only tested.
-- Those about voices take the speed for each shift from the code, and the sound's position and rate as
-  they were found in its header. The speeds are only tested, at every shift.
+- They begin with a parsed command, and show that what's sent is either its answer or an `error`.
+  That a good command isn't sent an `error` in place of its answer is only tested.
+- They cover the spelling of every line but the reply to `hello` and an `error`. Of a piece's bytes,
+  they say only how many there are, and that their CRC was checked.
+- "Verified" means that a hash matched once on this connection. If the client's copy goes bad later,
+  it still counts for the map and for `complete`, even after a `damaged`, until the client reconnects.
+- That a connection remembers each command's changes for the next is only tested. Across a
+  reconnection, the client has to report its beginnings.
+- They suppose that no file changes while the server starts.
+- That `--beginning` and `--piece-bytes` are obeyed, and that a beginning is no longer than it has to
+  be, is only tested. So how soon the piano is playable isn't proved.
+- Beginnings and voices are timed by the sound's position and rate in its file, and voices by the speed
+  for each shift too. Finding the position and rate, and the speeds, are only tested.
 - "The spread" means what the code says that it does. That it's the fewest keys is only tested.
-- They don't say that a reply comes, or that a download ends. A guard that failed would end that
-  connection.
+- They don't say that a reply comes, or that a download ends. If an index or a lookup failed its
+  check at run time, that connection would end.
 
 ## What's only tested
 
