@@ -1,13 +1,7 @@
 # Notes
 
 ## Open questions
-- Should a range given by `keys` outrank rules 5 and 8? "Send my keyboard's keys first" says that
-  recordings outside the range wait for every piece inside it, but it doesn't name those rules, so
-  they're kept. Two kinds of piece from outside therefore don't wait:
-  - The spread's beginnings. If they waited, so would `playable`, and a key at the range's edge, or
-    one reached by the octave button, could have no stand-in.
-  - Pieces for a short voice. If they waited, a held note would be cut, even one inside the range
-    whose stand-in is outside it.
+None.
 
 ## Rules that must always hold
 1. I'm never told to play a recording whose beginning I haven't received intact.
@@ -37,8 +31,9 @@
 - Between equally urgent pieces, the later played goes first, and then the nearer to middle C. But
   between short voices that run out together, those whose recordings are inside the range go first,
   and then the lowest.
-- A recording outside the range goes ahead of one inside only where rule 5 or 8 demands it. So the
-  spread's beginnings inside the range go ahead of those outside, even one that covers a played note.
+- A range doesn't outrank rules 5 and 8, but a recording outside it goes ahead of one inside only where
+  they demand it. So the spread's beginnings inside the range go ahead of those outside, even one that
+  covers a played note.
 - A voice can be short when all of its sound is sent, if what follows the sound in its file isn't.
 - A voice that has played all of its recording stays held until it's released or replaced.
 - Only `time` cuts a voice, and it goes by what's verified by then. So a voice that ran out is kept
