@@ -1,0 +1,79 @@
+#!/usr/bin/env python3
+"""Disturbs the demo client in chosen ways, as it downloads the demo's piano."""
+import shutil
+import subprocess
+import sys
+import unittest
+from pathlib import Path
+
+from rig import (
+    COPY, DEMO, PIANO, Download, contents, expect_right_copy, expect_right_copy_or_stop, fetch,
+    flip_byte, remove, serving,
+)
+
+CHANGES = {"deleted": Path.unlink, "changed": lambda path: flip_byte(path, 100)}
+
+
+def every_note_sounds(reply):
+    return reply.endswith(b"playable\nok\n")
+
+
+def make_right_copy():
+    remove(COPY)
+    shutil.copytree(PIANO, COPY)
+
+
+class ChangedFiles(unittest.TestCase):
+    def test_a_file_that_is_on_its_way(self):
+        for how, change in CHANGES.items():
+            remove(COPY)
+            with self.subTest(how), Download() as download:
+                download.hold_after(every_note_sounds)
+                change(COPY / "59-2.wav")
+                expect_right_copy_or_stop(download.finish(), naming="59-2.wav")
+
+    def test_a_file_that_was_whole_and_reported(self):
+        for how, change in CHANGES.items():
+            make_right_copy()
+            (COPY / "21-1.wav").unlink()
+            with self.subTest(how), Download() as download:
+                download.hold_after(every_note_sounds)
+                change(COPY / "59-2.wav")
+                expect_right_copy_or_stop(download.finish(), naming="59-2.wav")
+
+
+class TwoClients(unittest.TestCase):
+    def setUp(self):
+        remove(COPY)
+
+    def test_the_second_stops_whatever_it_calls_the_folder(self):
+        Path("alias").symlink_to(COPY)
+        with Download() as first:
+            first.hold_after(every_note_sounds)
+            before = contents(COPY)
+            for folder in COPY, COPY.absolute(), "alias":
+                self.assertIn("in use", fetch(folder))
+                self.assertTrue(contents(COPY) == before)
+            expect_right_copy(first.finish())
+
+    def test_one_that_was_killed_keeps_nobody_out(self):
+        with Download() as first:
+            first.hold_after(every_note_sounds)
+            first.client.kill()
+        expect_right_copy(fetch())
+
+    def test_the_first_leaves_alone_a_new_folder_of_the_same_name(self):
+        with Download() as first:
+            first.hold_after(every_note_sounds)
+            remove(COPY)
+            with Download() as second:
+                second.hold_after(every_note_sounds)
+                before = contents(COPY)
+                self.assertIn("folder", first.finish())
+                self.assertTrue(contents(COPY) == before)
+                expect_right_copy(second.finish())
+
+
+subprocess.run([sys.executable, DEMO / "make_piano.py", PIANO], check=True)
+with serving(piece_size=8192):
+    unittest.main()

@@ -1,0 +1,137 @@
+"""Runs the demo client against the built server, through a relay that can hold a download up."""
+import os
+import shutil
+import socket
+import subprocess
+import sys
+import time
+from collections import deque
+from contextlib import ExitStack, contextmanager, suppress
+from pathlib import Path
+
+DEMO = Path(__file__).parent.parent / "demo"
+PORT = int(os.environ["PORT"])
+PIANO = Path("piano")
+COPY = Path("copy")
+WINDOW = 8  # How many `next`s the client keeps on their way.
+PATIENCE = 45  # Seconds. A client that hangs mustn't be saved by its own timeout, which is 60.
+
+
+@contextmanager
+def serving(piece_size):
+    options = [f"--listen=127.0.0.1:{PORT}", f"--piano={PIANO}", f"--piece-bytes={piece_size}"]
+    with subprocess.Popen([os.environ["PROGRAM"], *options], stdout=subprocess.PIPE) as server:
+        try:
+            assert server.stdout.readline().startswith(b"listening")
+            yield
+        finally:
+            server.terminate()
+
+
+@contextmanager
+def running_client(port, folder):
+    command = [sys.executable, DEMO / "fetch.py", f"127.0.0.1:{port}", folder]
+    pipes = {"stdout": subprocess.PIPE, "stderr": subprocess.PIPE}
+    with subprocess.Popen(command, text=True, **pipes) as client:
+        try:
+            yield client
+        finally:
+            client.kill()
+
+
+def ending_of(client):
+    """Returns "complete", or else the line that the client stopped with. It has to do one of them."""
+    events, complaint = client.communicate(timeout=PATIENCE)
+    if client.returncode == 0:
+        assert events.endswith(" bytes: complete\n") and not complaint, (events, complaint)
+        return "complete"
+    assert client.returncode == 1 and "complete" not in events, (client.returncode, events)
+    assert len(complaint.splitlines()) == 1, complaint
+    return complaint
+
+
+def fetch(folder=COPY):
+    """An undisturbed run."""
+    with running_client(PORT, folder) as client:
+        return ending_of(client)
+
+
+class Download(ExitStack):
+    """A run that only gets on while one of its methods relays for it."""
+
+    def __init__(self, folder=COPY):
+        super().__init__()
+        with socket.create_server(("127.0.0.1", 0)) as listener:
+            listener.settimeout(PATIENCE)
+            self.client = self.enter_context(running_client(listener.getsockname()[1], folder))
+            self.to_client, self.from_client = self.attach(listener.accept()[0])
+        self.to_server, self.from_server = self.attach(socket.create_connection(("127.0.0.1", PORT)))
+        self.commands = deque()  # Those that have been read, and not yet passed on.
+        self.has_started = False
+        self.deadline = time.monotonic() + PATIENCE
+
+    def attach(self, connection):
+        connection.settimeout(PATIENCE)
+        connection.setsockopt(socket.IPPROTO_TCP, socket.TCP_NODELAY, 1)
+        return self.enter_context(connection), self.enter_context(connection.makefile("rb"))
+
+    def replies(self):
+        """Passes on each command, and yields the server's whole reply."""
+        while command := self.commands.popleft() if self.commands else self.from_client.readline():
+            assert time.monotonic() < self.deadline, "the client runs on"
+            self.has_started |= command == b"start\n"
+            self.to_server.sendall(command)
+            reply = line = self.from_server.readline()
+            while line.startswith((b"piano", b"recording", b"map", b"playable")):
+                line = self.from_server.readline()
+                reply += line
+            if line.startswith(b"piece"):
+                reply += self.from_server.read(int(line.split()[-1]))
+            yield reply
+
+    def hold_after(self, is_last):
+        """Relays as far as a reply, and returns once the client can do no more without another."""
+        for reply in self.replies():
+            self.to_client.sendall(reply)
+            if is_last(reply):
+                break
+        while not self.commands or self.has_started and self.commands.count(b"next\n") < WINDOW:
+            self.commands.append(self.from_client.readline())
+            assert self.commands[-1], ending_of(self.client)
+
+    def finish(self):
+        with suppress(ConnectionError):  # The client leaves with replies still on their way.
+            for reply in self.replies():
+                self.to_client.sendall(reply)
+        return ending_of(self.client)
+
+
+def contents(folder):
+    return {path.name: path.read_bytes() for path in folder.iterdir()}
+
+
+def remove(folder):
+    if folder.exists():
+        shutil.rmtree(folder)
+
+
+def flip_byte(path, offset):
+    """Leaves the file's size and time as they were, so that only its bytes tell."""
+    before = path.stat()
+    data = bytearray(path.read_bytes())
+    data[offset] ^= 1
+    path.write_bytes(data)
+    os.utime(path, ns=(before.st_atime_ns, before.st_mtime_ns))
+
+
+def expect_right_copy(ending):
+    assert ending == "complete", ending
+    wrong = {name for name, _ in contents(COPY).items() ^ contents(PIANO).items()}
+    assert not wrong, f"complete, but wrong: {sorted(wrong)}"
+
+
+def expect_right_copy_or_stop(ending, naming=""):
+    if ending != "complete":
+        assert naming in ending, ending
+        ending = fetch()
+    expect_right_copy(ending)
