@@ -1,4 +1,4 @@
-"""Runs the demo client against the built server, through a relay that can hold a download up."""
+"""Runs the demo client against the built server, through a relay that can hold up or damage replies."""
 import os
 import shutil
 import socket
@@ -99,10 +99,10 @@ class Download(ExitStack):
             self.commands.append(self.from_client.readline())
             assert self.commands[-1], ending_of(self.client)
 
-    def finish(self):
+    def finish(self, damage=lambda reply: reply):
         with suppress(ConnectionError):  # The client leaves with replies still on their way.
             for reply in self.replies():
-                self.to_client.sendall(reply)
+                self.to_client.sendall(damage(reply))
         return ending_of(self.client)
 
 
