@@ -21,6 +21,8 @@ None.
 10. Whatever ranges I give, I get the whole piano in the end.
 11. A range that takes in all of the piano's keys, or none of them, leaves the order as it is with no
     range.
+12. When the demo client says `complete`, each recording in my folder is the server's, byte for byte, as
+    of its last look. If it stops, an undisturbed run mends my copy.
 
 ## Other rules
 - The operator sets the allowed pitch distance, and it's 3 semitones otherwise.
@@ -56,3 +58,5 @@ None.
 - The server remembers nothing of a client after its connection ends, not even what was played or
   held, the time or the range.
 - A client that's silent for a minute is disconnected, and can resume.
+- The demo client stops if its folder goes or is replaced during a download. If several files have
+  changed, it names the first that it finds.

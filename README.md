@@ -18,8 +18,6 @@ In another terminal, download it as a musician who has played key 61 at strength
     1344924 bytes: 61-3 plays 61-3
     16907616 bytes: complete
 
-The demo client saves the files and can resume, but makes no sound, holds no notes and gives no range.
-
 A piano is a folder of files named `KEY-STRENGTH.wav`. Keys are MIDI numbers, from 0 to 127, and
 strengths count up from 1, the softest, to at most 127. A *note* is a key at one strength. The server
 reads all of the files before it listens, which took 17 s for 10 GB, and keeps only their checksums.
@@ -30,6 +28,18 @@ reads all of the files before it listens, which took 17 s for 10 GB, and keeps o
 | `--beginning` | 500ms | How much sound makes a recording playable, rounded up to whole pieces |
 | `--piece-bytes` | 65536 | The size of a piece, up to 1 MiB |
 | `--ahead` | 1s | How far ahead of its playing a held note's sound is sent |
+
+## The demo client
+
+It saves the files and can resume, but makes no sound, holds no notes and gives no range. It needs a
+Unix-like system. When it can't go on, it *stops*: it says why in one line on standard error, and exits
+with 1. Run it again to mend the copy.
+
+- **Before it says `complete`, it reads every recording again.** If one went or changed during the
+  download, it stops and names it. A change after that last look at a file can't be caught, until the
+  next run.
+- **A second client on a folder that's in use stops,** and changes nothing. One that was killed keeps
+  nobody out.
 
 ## The order
 
@@ -240,6 +250,7 @@ And of the rest:
 - The error codes, a full server, idle clients and shutting down.
 - Several clients at once, the largest keyboard, and that those who are let in fit in memory, with
   every voice held.
+- All of the demo client, with files that change at random moments, and with two clients at once.
 
 ## What's checked at run time
 

@@ -4,13 +4,85 @@
 Downloads a piano into FOLDER, keeping what's already there and intact. It reports the
 given notes as played, and prints each change to what they would sound.
 """
+import fcntl
 import hashlib
 import os
 import socket
 import sys
+from collections import defaultdict, deque
 from pathlib import Path
 
 WINDOW = 8  # More pieces on their way fill a longer link, and fewer make steering quicker.
+BLOCK_SIZE = 1 << 20  # How much of a file is read at a time.
+
+
+class Prefix:
+    """The size and the hash of a file's first bytes."""
+
+    def __init__(self):
+        self.size, self.hash = 0, hashlib.sha256()
+
+    def followed_by(self, blocks):
+        longer = Prefix()
+        longer.size, longer.hash = self.size, self.hash.copy()
+        for block in blocks:
+            longer.size += len(block)
+            longer.hash.update(block)
+        return longer
+
+
+def read_blocks(file, size):
+    while block := file.read(min(size, BLOCK_SIZE)):
+        size -= len(block)
+        yield block
+
+
+def stop_for_change(path):
+    sys.exit(f"{path.name} went or changed during the download; run this again to mend it")
+
+
+class Folder:
+    """Holds the copy. Only one client uses it at a time, but other programs may change it."""
+
+    def __init__(self, root):
+        root.mkdir(parents=True, exist_ok=True)
+        self.root = root
+        # A lock on the folder itself leaves no file behind, and ends however this process does.
+        self.lock = os.open(root, os.O_RDONLY)
+        try:
+            fcntl.flock(self.lock, fcntl.LOCK_EX | fcntl.LOCK_NB)
+        except BlockingIOError:
+            sys.exit("the folder is in use by another download")
+
+    def path(self, note):
+        if not os.path.samestat(self.root.stat(), os.fstat(self.lock)):
+            sys.exit("the folder was replaced during the download")
+        return self.root / "{}-{}.wav".format(*note)
+
+    def size(self, note):
+        path = self.path(note)
+        return path.stat().st_size if path.exists() else 0
+
+    def read(self, note, start, end):
+        with self.path(note).open("rb") as file:
+            file.seek(start)
+            yield from read_blocks(file, end - start)
+
+    def write(self, note, offset, piece):
+        """Keeps the file's first `offset` bytes, and puts the piece in place of the rest."""
+        path = self.path(note)
+        if self.size(note) < offset:
+            stop_for_change(path)
+        with path.open("ab") as file:
+            file.truncate(offset)
+            file.write(piece)
+
+    def check(self, note, whole):
+        if self.size(note) == whole.size:
+            found = Prefix().followed_by(self.read(note, 0, whole.size))
+            if found.hash.digest() == whole.hash.digest():
+                return
+        stop_for_change(self.path(note))
 
 
 class Client:
@@ -21,7 +93,11 @@ class Client:
         self.input = self.socket.makefile("rb")
         self.folder = folder
         self.played = played
-        self.hashes = {}  # For each note, how many bytes have been hashed, and their hash.
+        self.sizes = {}  # The size of each note's recording.
+        self.reported = defaultdict(Prefix)  # Each note's latest report.
+        self.verified = defaultdict(Prefix)  # Each note's latest report that was answered `ok`.
+        # For each `ok` or `damaged` to come, the note and prefix that it's about, if any.
+        self.unanswered = deque()
         self.received = 0
 
     def send(self, *words):
@@ -36,19 +112,15 @@ class Client:
             sys.exit(line.strip())
         return word, tuple(map(int, rest))
 
-    def path(self, note):
-        return self.folder / "{}-{}.wav".format(*note)
+    def report(self, note, prefix):
+        self.reported[note] = prefix
+        self.send("got", *note, prefix.size, prefix.hash.hexdigest())
+        self.unanswered.append((note, prefix))
 
-    def report(self, note, size):
-        """Hashes what's on the disk, so that the server checks what a player would read."""
-        hashed, digest = self.hashes.get(note, (0, hashlib.sha256()))
-        if hashed >= size:  # The server has gone back over a damaged piece.
-            hashed, digest = 0, hashlib.sha256()
-        with self.path(note).open("rb") as file:
-            file.seek(hashed)
-            digest.update(file.read(size - hashed))
-        self.hashes[note] = size, digest
-        self.send("got", *note, size, digest.hexdigest())
+    def take_answer(self, word):
+        if (report := self.unanswered.popleft()) and word == "ok":
+            note, prefix = report
+            self.verified[note] = prefix
 
     def resume(self):
         self.send("hello")
@@ -56,27 +128,29 @@ class Client:
         catalog = list(iter(self.read_line, ("ok", ())))
         for _, (key, strength, size, beginning) in catalog:
             note = key, strength
-            held = self.path(note).stat().st_size if self.path(note).exists() else 0
+            self.sizes[note] = size
+            held = self.folder.size(note)
             if held > size:
-                os.truncate(self.path(note), size)
+                self.folder.write(note, size, b"")
             held = size if held >= size else held - held % piece_size
             # The beginning is reported by itself too, in case the tail is damaged.
-            for prefix in sorted({min(beginning, held), held} - {0}):
-                self.report(note, prefix)
-                self.read_line()
+            for end in sorted({min(beginning, held), held} - {0}):
+                before = self.reported[note]
+                self.report(note, before.followed_by(self.folder.read(note, before.size, end)))
+                self.take_answer(self.read_line()[0])
 
     def store(self, note, offset, size):
+        # After damage, the server goes back to what's verified.
+        before = self.verified[note] if offset == self.verified[note].size else self.reported[note]
         piece = self.input.read(size)
-        with self.path(note).open("ab") as file:
-            file.truncate(offset)
-            file.write(piece)
+        self.folder.write(note, offset, piece)
         self.received += size
-        self.report(note, offset + size)
+        self.report(note, before.followed_by([piece]))
 
     def download(self):
-        self.send("start")
-        for note in self.played:
-            self.send("play", *note)
+        for command in [("start",), *(("play", *note) for note in self.played)]:
+            self.send(*command)
+            self.unanswered.append(None)
         for _ in range(WINDOW):
             self.send("next")
         while True:
@@ -86,12 +160,20 @@ class Client:
                     self.send("next")
                 case "wait", _:
                     self.send("next")
+                case "ok" | "damaged" as word, _:
+                    self.take_answer(word)
                 case "map", numbers if numbers[:2] in self.played:
                     self.show("{}-{} plays {}-{}".format(*numbers))
                 case "playable", _:
                     self.show("every note sounds")
                 case "complete", _:
-                    return self.show("complete")
+                    return self.finish()
+
+    def finish(self):
+        """The server only knows that each file was right once, so this takes a last look."""
+        for note in self.sizes:
+            self.folder.check(note, self.verified[note])
+        self.show("complete")
 
     def show(self, event):
         print(f"{self.received} bytes: {event}")
@@ -99,8 +181,10 @@ class Client:
 
 if len(sys.argv) < 3:
     sys.exit(__doc__)
-folder = Path(sys.argv[2])
-folder.mkdir(parents=True, exist_ok=True)
-client = Client(sys.argv[1], folder, [tuple(map(int, note.split("-"))) for note in sys.argv[3:]])
-client.resume()
-client.download()
+played = [tuple(map(int, note.split("-"))) for note in sys.argv[3:]]
+try:
+    client = Client(sys.argv[1], Folder(Path(sys.argv[2])), played)
+    client.resume()
+    client.download()
+except OSError as error:
+    sys.exit(f"the download stopped: {error}")
