@@ -4,11 +4,12 @@ import shutil
 import subprocess
 import sys
 import unittest
+from itertools import product
 from pathlib import Path
 
 from rig import (
-    COPY, DEMO, PIANO, Download, contents, expect_right_copy, expect_right_copy_or_stop, fetch,
-    flip_byte, remove, serving,
+    COPY, DEMO, OUTSIDE, PIANO, Download, contents, expect_right_copy, expect_right_copy_or_stop,
+    fetch, flip_byte, link, remove, serving,
 )
 
 CHANGES = {"deleted": Path.unlink, "changed": lambda path: flip_byte(path, 100)}
@@ -72,6 +73,52 @@ class TwoClients(unittest.TestCase):
                 self.assertIn("folder", first.finish())
                 self.assertTrue(contents(COPY) == before)
                 expect_right_copy(second.finish())
+
+
+class Links(unittest.TestCase):
+    def setUp(self):
+        remove(OUTSIDE)
+        OUTSIDE.mkdir()
+
+    def test_two_recordings_that_are_one_file(self):
+        for kind, held in product(["hard", "symbolic"], ["60-1.wav", "60-2.wav"]):
+            with self.subTest(kind=kind, held=held):
+                make_right_copy()
+                shutil.copy(PIANO / held, COPY / "60-1.wav")
+                link(kind, COPY / "60-2.wav", COPY / "60-1.wav")
+                expect_right_copy(fetch())
+
+    def test_a_link_to_a_file_outside(self):
+        for kind, size in product(["hard", "symbolic"], [7, 100_000]):
+            with self.subTest(kind=kind, size=size):
+                make_right_copy()
+                (OUTSIDE / "letter.txt").write_bytes(b"x" * size)
+                link(kind, COPY / "61-1.wav", OUTSIDE / "letter.txt")
+                expect_right_copy(fetch())
+                self.assertTrue(contents(OUTSIDE) == {"letter.txt": b"x" * size})
+
+    def test_a_link_to_nothing(self):
+        make_right_copy()
+        link("symbolic", COPY / "61-1.wav", OUTSIDE / "nothing.txt")
+        expect_right_copy(fetch())
+        self.assertEqual(list(OUTSIDE.iterdir()), [])
+
+    def test_the_folder_may_be_a_link(self):
+        remove(COPY)
+        COPY.mkdir()
+        link("symbolic", OUTSIDE / "folder", COPY)
+        expect_right_copy(fetch(OUTSIDE / "folder"))
+
+    def test_what_is_intact_behind_a_link_is_not_fetched_again(self):
+        for kind in "hard", "symbolic":
+            make_right_copy()
+            shutil.copy(PIANO / "61-1.wav", OUTSIDE)
+            flip_byte(OUTSIDE / "61-1.wav", 50_000)
+            link(kind, COPY / "61-1.wav", OUTSIDE / "61-1.wav")
+            with self.subTest(kind), Download() as download:
+                first = next(reply for reply in download.relay() if reply.startswith(b"piece"))
+                self.assertEqual(first.split(b"\n")[0], b"piece 61 1 16384 8192")
+                expect_right_copy(download.finish())
 
 
 subprocess.run([sys.executable, DEMO / "make_piano.py", PIANO], check=True)

@@ -13,6 +13,7 @@ DEMO = Path(__file__).parent.parent / "demo"
 PORT = int(os.environ["PORT"])
 PIANO = Path("piano")
 COPY = Path("copy")
+OUTSIDE = Path("outside")
 WINDOW = 8  # How many `next`s the client keeps on their way.
 PATIENCE = 45  # Seconds. A client that hangs mustn't be saved by its own timeout, which is 60.
 
@@ -56,6 +57,10 @@ def fetch(folder=COPY):
         return ending_of(client)
 
 
+def unchanged(reply):
+    return reply
+
+
 class Download(ExitStack):
     """A run that only gets on while one of its methods relays for it."""
 
@@ -75,8 +80,8 @@ class Download(ExitStack):
         connection.setsockopt(socket.IPPROTO_TCP, socket.TCP_NODELAY, 1)
         return self.enter_context(connection), self.enter_context(connection.makefile("rb"))
 
-    def replies(self):
-        """Passes on each command, and yields the server's whole reply."""
+    def relay(self, damage=unchanged):
+        """Passes on each command and then its whole reply, which it yields."""
         while command := self.commands.popleft() if self.commands else self.from_client.readline():
             assert time.monotonic() < self.deadline, "the client runs on"
             self.has_started |= command == b"start\n"
@@ -87,22 +92,22 @@ class Download(ExitStack):
                 reply += line
             if line.startswith(b"piece"):
                 reply += self.from_server.read(int(line.split()[-1]))
+            self.to_client.sendall(damage(reply))
             yield reply
 
     def hold_after(self, is_last):
         """Relays as far as a reply, and returns once the client can do no more without another."""
-        for reply in self.replies():
-            self.to_client.sendall(reply)
+        for reply in self.relay():
             if is_last(reply):
                 break
         while not self.commands or self.has_started and self.commands.count(b"next\n") < WINDOW:
             self.commands.append(self.from_client.readline())
             assert self.commands[-1], ending_of(self.client)
 
-    def finish(self, damage=lambda reply: reply):
+    def finish(self, damage=unchanged):
         with suppress(ConnectionError):  # The client leaves with replies still on their way.
-            for reply in self.replies():
-                self.to_client.sendall(damage(reply))
+            for _ in self.relay(damage):
+                pass
         return ending_of(self.client)
 
 
@@ -122,6 +127,12 @@ def flip_byte(path, offset):
     data[offset] ^= 1
     path.write_bytes(data)
     os.utime(path, ns=(before.st_atime_ns, before.st_mtime_ns))
+
+
+def link(kind, path, target):
+    """Puts a "hard" or a "symbolic" link in place of whatever is at the path."""
+    path.unlink(missing_ok=True)
+    {"hard": os.link, "symbolic": os.symlink}[kind](target.absolute(), path)
 
 
 def expect_right_copy(ending):
