@@ -23,6 +23,7 @@ None.
     range.
 12. When the demo client says `complete`, each recording in my folder is the server's, byte for byte, as
     of its last look. If it stops, an undisturbed run mends my copy.
+13. The demo client never changes a file outside my folder.
 
 ## Other rules
 - The operator sets the allowed pitch distance, and it's 3 semitones otherwise.
@@ -60,3 +61,4 @@ None.
 - A client that's silent for a minute is disconnected, and can resume.
 - The demo client stops if its folder goes or is replaced during a download. If several files have
   changed, it names the first that it finds.
+- The demo client never removes a folder, so one that has a recording's name stops it until it's moved.

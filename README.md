@@ -40,6 +40,9 @@ with 1. Run it again to mend the copy.
   next run.
 - **A second client on a folder that's in use stops,** and changes nothing. One that was killed keeps
   nobody out.
+- **It never writes through a link.** A recording that's a symbolic link is replaced by a plain file, and
+  so is a hard link that needs mending. What's intact is copied, and not fetched again. The folder itself
+  may be a link.
 
 ## The order
 
@@ -250,7 +253,8 @@ And of the rest:
 - The error codes, a full server, idle clients and shutting down.
 - Several clients at once, the largest keyboard, and that those who are let in fit in memory, with
   every voice held.
-- All of the demo client, with files that change at random moments, and with two clients at once.
+- All of the demo client, with files that change at random moments, two clients at once, and tangles of
+  links.
 
 ## What's checked at run time
 

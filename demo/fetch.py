@@ -6,8 +6,10 @@ given notes as played, and prints each change to what they would sound.
 """
 import fcntl
 import hashlib
+import io
 import os
 import socket
+import stat
 import sys
 from collections import defaultdict, deque
 from pathlib import Path
@@ -41,6 +43,23 @@ def stop_for_change(path):
     sys.exit(f"{path.name} went or changed during the download; run this again to mend it")
 
 
+def is_plain_file(status):
+    """Whether it's a file that has just this one name, so that writing to it changes no other."""
+    return stat.S_ISREG(status.st_mode) and status.st_nlink == 1
+
+
+def replace_link(path, size):
+    """Puts a plain file in its place, with the first `size` bytes of what it led to."""
+    with path.open("rb") if size else io.BytesIO() as target:
+        path.unlink()
+        with path.open("xb") as file:
+            file.writelines(read_blocks(target, size))
+
+
+def open_without_following(path, flags):
+    return os.open(path, flags | os.O_NOFOLLOW, 0o666)
+
+
 class Folder:
     """Holds the copy. Only one client uses it at a time, but other programs may change it."""
 
@@ -60,8 +79,9 @@ class Folder:
         return self.root / "{}-{}.wav".format(*note)
 
     def size(self, note):
+        """How much there is to read. A link may lead to anything, or to nothing."""
         path = self.path(note)
-        return path.stat().st_size if path.exists() else 0
+        return path.stat().st_size if os.path.isfile(path) and os.access(path, os.R_OK) else 0
 
     def read(self, note, start, end):
         with self.path(note).open("rb") as file:
@@ -73,7 +93,12 @@ class Folder:
         path = self.path(note)
         if self.size(note) < offset:
             stop_for_change(path)
-        with path.open("ab") as file:
+        if os.path.lexists(path) and not is_plain_file(path.lstat()):
+            replace_link(path, offset)
+        # Another program may have made a link since that test.
+        with open(path, "ab", opener=open_without_following) as file:
+            if not is_plain_file(os.fstat(file.fileno())):
+                stop_for_change(path)
             file.truncate(offset)
             file.write(piece)
 
@@ -127,17 +152,21 @@ class Client:
         _, (*_, piece_size) = self.read_line()
         catalog = list(iter(self.read_line, ("ok", ())))
         for _, (key, strength, size, beginning) in catalog:
-            note = key, strength
-            self.sizes[note] = size
-            held = self.folder.size(note)
-            if held > size:
-                self.folder.write(note, size, b"")
-            held = size if held >= size else held - held % piece_size
-            # The beginning is reported by itself too, in case the tail is damaged.
-            for end in sorted({min(beginning, held), held} - {0}):
-                before = self.reported[note]
-                self.report(note, before.followed_by(self.folder.read(note, before.size, end)))
-                self.take_answer(self.read_line()[0])
+            self.sizes[key, strength] = size
+            self.resume_file((key, strength), size, beginning, piece_size)
+
+    def resume_file(self, note, size, beginning, piece_size):
+        found = self.folder.size(note)
+        held = size if found >= size else found - found % piece_size
+        # The beginning is reported by itself too, in case the tail is damaged.
+        for end in sorted({min(beginning, held), held} - {0}):
+            before = self.reported[note]
+            self.report(note, before.followed_by(self.folder.read(note, before.size, end)))
+            self.take_answer(self.read_line()[0])
+
+        # A symbolic link goes even if it's intact, since it may lead to a file that's yet to be mended.
+        if found > size or self.folder.path(note).is_symlink():
+            self.folder.write(note, self.verified[note].size, b"")
 
     def store(self, note, offset, size):
         # After damage, the server goes back to what's verified.
