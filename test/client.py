@@ -8,8 +8,8 @@ from itertools import product
 from pathlib import Path
 
 from rig import (
-    COPY, DEMO, OUTSIDE, PIANO, Download, contents, expect_right_copy, expect_right_copy_or_stop,
-    fetch, flip_byte, link, remove, serving,
+    COPY, DEMO, OUTSIDE, PIANO, Download, contents, damaging_once, expect_right_copy,
+    expect_right_copy_or_stop, fetch, flip_byte, link, remove, serving,
 )
 
 CHANGES = {"deleted": Path.unlink, "changed": lambda path: flip_byte(path, 100)}
@@ -119,6 +119,27 @@ class Links(unittest.TestCase):
                 first = next(reply for reply in download.relay() if reply.startswith(b"piece"))
                 self.assertEqual(first.split(b"\n")[0], b"piece 61 1 16384 8192")
                 expect_right_copy(download.finish())
+
+
+class DamagedLines(unittest.TestCase):
+    def check(self, line, damaged):
+        remove(COPY)
+        damage = damaging_once(lambda each: each == line + b"\n", lambda _: damaged + b"\n")
+        with self.subTest(damaged), Download(seconds=10) as download:
+            expect_right_copy_or_stop(download.finish(damage), naming="damaged")
+
+    def test_each_part_of_the_line(self):
+        for damaged in [
+            b"piece 61 2 0 8192",
+            b"piece 61 7 0 8192",
+            b"piece 61 3 8 8192",
+            b"piece 61 3 0 8190",
+            b"pieca 61 3 0 8192",
+        ]:
+            self.check(b"piece 61 3 0 8192", damaged)
+
+    def test_a_last_piece_that_passes_for_another(self):
+        self.check(b"piece 61 3 57344 6700", b"piece 21 3 57344 6700")
 
 
 subprocess.run([sys.executable, DEMO / "make_piano.py", PIANO], check=True)

@@ -61,10 +61,25 @@ def unchanged(reply):
     return reply
 
 
+def damaging_once(is_chosen, damage):
+    """Damages the first `piece` line that's chosen. Both functions get it with its newline."""
+    is_done = False
+
+    def damage_reply(reply):
+        nonlocal is_done
+        end = reply.index(b"\n") + 1
+        if is_done or not reply.startswith(b"piece") or not is_chosen(reply[:end]):
+            return reply
+        is_done = True
+        return damage(reply[:end]) + reply[end:]
+
+    return damage_reply
+
+
 class Download(ExitStack):
     """A run that only gets on while one of its methods relays for it."""
 
-    def __init__(self, folder=COPY):
+    def __init__(self, folder=COPY, seconds=PATIENCE):
         super().__init__()
         with socket.create_server(("127.0.0.1", 0)) as listener:
             listener.settimeout(PATIENCE)
@@ -73,7 +88,7 @@ class Download(ExitStack):
         self.to_server, self.from_server = self.attach(socket.create_connection(("127.0.0.1", PORT)))
         self.commands = deque()  # Those that have been read, and not yet passed on.
         self.has_started = False
-        self.deadline = time.monotonic() + PATIENCE
+        self.deadline = time.monotonic() + seconds
 
     def attach(self, connection):
         connection.settimeout(PATIENCE)
@@ -87,6 +102,8 @@ class Download(ExitStack):
             self.has_started |= command == b"start\n"
             self.to_server.sendall(command)
             reply = line = self.from_server.readline()
+            if not reply:  # The server closes the connection after an `error`.
+                return
             while line.startswith((b"piano", b"recording", b"map", b"playable")):
                 line = self.from_server.readline()
                 reply += line
