@@ -1,6 +1,7 @@
 #!/usr/bin/env python3
 """Disturbs the demo client in ways that are drawn at random, as it downloads a small piano. If it says
 `complete`, the copy has to be right. If it stops, the next run has to mend it."""
+import math
 import os
 import shutil
 import wave
@@ -9,8 +10,8 @@ from itertools import count
 from random import Random
 
 from rig import (
-    COPY, OUTSIDE, PIANO, Download, contents, expect_right_copy, expect_right_copy_or_stop, fetch,
-    flip_byte, link, remove, serving,
+    COPY, OUTSIDE, PIANO, Download, contents, damaging_once, expect_right_copy,
+    expect_right_copy_or_stop, fetch, flip_byte, link, remove, serving,
 )
 
 RUNS = int(os.environ.get("RUNS", 100))
@@ -100,9 +101,33 @@ def link_on_the_way(random):
         expect_right_copy_or_stop(download.finish(), naming=".wav")
 
 
+def damage_line(line, random):
+    at = random.randrange(len(line))
+    words = line.split()
+    field = random.randint(1, 4)
+    step = random.choice([-1, 1]) * random.choice([1, PIECE_SIZE // 2, PIECE_SIZE, 10**30])
+    number = b"%d" % (int(words[field]) + step)
+    other_note = random.choice(NAMES).removesuffix(".wav").encode().split(b"-")
+    return random.choice([
+        line[:at] + bytes([line[at] ^ (1 << random.randrange(8))]) + line[at + 1:],
+        line[:at] + random.randbytes(random.randrange(3)) + line[at + random.randrange(3):],
+        b" ".join([*words[:field], number, *words[field + 1:]]) + b"\n",
+        b" ".join([b"piece", *other_note, *words[3:]]) + b"\n",
+        random.choice([b"", b"\n", b"ok\n", b"wait\n", b"complete\n", b"error\r\xff\n", line * 2]),
+    ])
+
+
+def damage_a_line(random):
+    pieces = sum(math.ceil(len(file) / PIECE_SIZE) for file in contents(PIANO).values())
+    lines, chosen = count(), random.randrange(pieces)
+    damage = damaging_once(lambda _: next(lines) == chosen, lambda line: damage_line(line, random))
+    with Download() as download:
+        expect_right_copy_or_stop(download.finish(damage), naming="damaged")
+
+
 make_piano(Random(0))
 with serving(PIECE_SIZE):
-    for check in [change_a_file, start_with_links, link_on_the_way]:
+    for check in [change_a_file, start_with_links, link_on_the_way, damage_a_line]:
         for seed in range(RUNS):
             remove(COPY)
             remove(OUTSIDE)
