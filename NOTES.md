@@ -54,8 +54,8 @@ None.
 - If a recording changes or goes while the server runs, each client that reaches an affected piece
   gets `error unreadable`, until the file is put back or the server is restarted.
 - Anyone who can reach the port may download.
-- Only pieces and their hashes are checked. A client that skips a report may hear `wait` until it
-  makes it or resumes.
+- The protocol only checks pieces and their hashes, and not the lines around them. A client that skips
+  a report may hear `wait` until it makes it or resumes.
 - The server remembers nothing of a client after its connection ends, not even what was played or
   held, the time or the range.
 - A client that's silent for a minute is disconnected, and can resume.

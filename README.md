@@ -43,6 +43,8 @@ with 1. Run it again to mend the copy.
 - **It never writes through a link.** A recording that's a symbolic link is replaced by a plain file, and
   so is a hard link that needs mending. What's intact is copied, and not fetched again. The folder itself
   may be a link.
+- **It stops if a `piece` line is damaged,** and never writes over what's verified. If the line passes
+  for another piece that's due, it may only find out at the end, or after a minute of silence.
 
 ## The order
 
@@ -253,8 +255,8 @@ And of the rest:
 - The error codes, a full server, idle clients and shutting down.
 - Several clients at once, the largest keyboard, and that those who are let in fit in memory, with
   every voice held.
-- All of the demo client, with files that change at random moments, two clients at once, and tangles of
-  links.
+- All of the demo client, with files that change at random moments, two clients at once, tangles of
+  links and damaged `piece` lines.
 
 ## What's checked at run time
 

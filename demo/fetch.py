@@ -8,6 +8,7 @@ import fcntl
 import hashlib
 import io
 import os
+import re
 import socket
 import stat
 import sys
@@ -110,6 +111,10 @@ class Folder:
         stop_for_change(self.path(note))
 
 
+def stop_for_damage():
+    sys.exit("a line was damaged on the way; run this again to resume")
+
+
 class Client:
     def __init__(self, address, folder, played):
         host, port = address.rsplit(":", 1)
@@ -118,6 +123,7 @@ class Client:
         self.input = self.socket.makefile("rb")
         self.folder = folder
         self.played = played
+        self.piece_size = None
         self.sizes = {}  # The size of each note's recording.
         self.reported = defaultdict(Prefix)  # Each note's latest report.
         self.verified = defaultdict(Prefix)  # Each note's latest report that was answered `ok`.
@@ -129,12 +135,14 @@ class Client:
         self.socket.sendall(" ".join(map(str, words)).encode() + b"\n")
 
     def read_line(self):
-        line = self.input.readline().decode()
+        line = self.input.readline().decode(errors="replace")
         if not line.endswith("\n"):
             sys.exit("the connection closed; run this again to resume")
-        word, *rest = line.split()
-        if word == "error":
+        if re.fullmatch(r"error [a-z_]+ [ -~]+\n", line):
             sys.exit(line.strip())
+        if not re.fullmatch(r"[a-z]+( [0-9]{1,20})*\n", line):
+            stop_for_damage()
+        word, *rest = line.split()
         return word, tuple(map(int, rest))
 
     def report(self, note, prefix):
@@ -149,15 +157,15 @@ class Client:
 
     def resume(self):
         self.send("hello")
-        _, (*_, piece_size) = self.read_line()
+        _, (*_, self.piece_size) = self.read_line()
         catalog = list(iter(self.read_line, ("ok", ())))
         for _, (key, strength, size, beginning) in catalog:
             self.sizes[key, strength] = size
-            self.resume_file((key, strength), size, beginning, piece_size)
+            self.resume_file((key, strength), size, beginning)
 
-    def resume_file(self, note, size, beginning, piece_size):
+    def resume_file(self, note, size, beginning):
         found = self.folder.size(note)
-        held = size if found >= size else found - found % piece_size
+        held = size if found >= size else found - found % self.piece_size
         # The beginning is reported by itself too, in case the tail is damaged.
         for end in sorted({min(beginning, held), held} - {0}):
             before = self.reported[note]
@@ -168,9 +176,17 @@ class Client:
         if found > size or self.folder.path(note).is_symlink():
             self.folder.write(note, self.verified[note].size, b"")
 
+    def prefix_before(self, note, offset, size):
+        """Returns what a piece follows, or stops if the server can't have sent that piece now."""
+        if note in self.sizes and 0 < size == min(self.piece_size, self.sizes[note] - offset):
+            # The server goes on from the last piece, or after damage, from what's verified.
+            for prefix in self.verified[note], self.reported[note]:
+                if prefix.size == offset:
+                    return prefix
+        stop_for_damage()
+
     def store(self, note, offset, size):
-        # After damage, the server goes back to what's verified.
-        before = self.verified[note] if offset == self.verified[note].size else self.reported[note]
+        before = self.prefix_before(note, offset, size)
         piece = self.input.read(size)
         self.folder.write(note, offset, piece)
         self.received += size
@@ -182,21 +198,32 @@ class Client:
             self.unanswered.append(None)
         for _ in range(WINDOW):
             self.send("next")
+        waits = 0  # Since the last piece.
         while True:
             match self.read_line():
                 case "piece", (key, strength, offset, size):
                     self.store((key, strength), offset, size)
                     self.send("next")
-                case "wait", _:
+                    waits = 0
+                # Only the `next`s that went ahead of the last report can have to wait. After those,
+                # the server is waiting to hear of a piece that never came under its own name.
+                case "wait", () if waits < WINDOW - 1:
                     self.send("next")
-                case "ok" | "damaged" as word, _:
+                    waits += 1
+                case "ok" | "damaged" as word, _ if self.unanswered:
                     self.take_answer(word)
-                case "map", numbers if numbers[:2] in self.played:
-                    self.show("{}-{} plays {}-{}".format(*numbers))
-                case "playable", _:
+                case "map", (key, strength, from_key, from_strength):
+                    if (key, strength) in self.played:
+                        self.show(f"{key}-{strength} plays {from_key}-{from_strength}")
+                case "playable", ():
                     self.show("every note sounds")
-                case "complete", _:
+                case "complete", () if self.is_all_verified():
                     return self.finish()
+                case _:
+                    stop_for_damage()
+
+    def is_all_verified(self):
+        return all(self.verified[note].size == size for note, size in self.sizes.items())
 
     def finish(self):
         """The server only knows that each file was right once, so this takes a last look."""
