@@ -1,5 +1,6 @@
 #!/usr/bin/env python3
 """Disturbs the demo client in chosen ways, as it downloads the demo's piano."""
+import os
 import shutil
 import subprocess
 import sys
@@ -41,6 +42,13 @@ class ChangedFiles(unittest.TestCase):
                 download.hold_after(every_note_sounds)
                 change(COPY / "59-2.wav")
                 expect_right_copy_or_stop(download.finish(), naming="59-2.wav")
+
+    def test_a_file_that_is_cut_between_its_two_reports(self):
+        make_right_copy()
+        with Download() as download:
+            download.hold_after(lambda reply: reply.startswith(b"piano"))
+            os.truncate(COPY / "21-1.wav", 20_000)
+            expect_right_copy_or_stop(download.finish(), naming="21-1.wav")
 
 
 class TwoClients(unittest.TestCase):
