@@ -85,9 +85,12 @@ class Folder:
         return path.stat().st_size if os.path.isfile(path) and os.access(path, os.R_OK) else 0
 
     def read(self, note, start, end):
-        with self.path(note).open("rb") as file:
+        path = self.path(note)
+        with path.open("rb") as file:
             file.seek(start)
             yield from read_blocks(file, end - start)
+            if file.tell() < end:
+                stop_for_change(path)
 
     def write(self, note, offset, piece):
         """Keeps the file's first `offset` bytes, and puts the piece in place of the rest."""
