@@ -134,7 +134,9 @@ class DamagedLines(unittest.TestCase):
         remove(COPY)
         damage = damaging_once(lambda each: each == line + b"\n", lambda _: damaged + b"\n")
         with self.subTest(damaged), Download(seconds=10) as download:
-            expect_right_copy_or_stop(download.finish(damage), naming="damaged")
+            ending = download.finish(damage)
+            download.expect_verified_intact()
+            expect_right_copy_or_stop(ending, naming="damaged")
 
     def test_each_part_of_the_line(self):
         for damaged in [
@@ -148,6 +150,9 @@ class DamagedLines(unittest.TestCase):
 
     def test_a_last_piece_that_passes_for_another(self):
         self.check(b"piece 61 3 57344 6700", b"piece 21 3 57344 6700")
+
+    def test_a_piece_that_passes_for_one_whose_ok_is_on_its_way(self):
+        self.check(b"piece 66 2 0 8192", b"piece 59 2 0 8192")
 
 
 subprocess.run([sys.executable, DEMO / "make_piano.py", PIANO], check=True)

@@ -122,7 +122,9 @@ def damage_a_line(random):
     lines, chosen = count(), random.randrange(pieces)
     damage = damaging_once(lambda _: next(lines) == chosen, lambda line: damage_line(line, random))
     with Download() as download:
-        expect_right_copy_or_stop(download.finish(damage), naming="damaged")
+        ending = download.finish(damage)
+    download.expect_verified_intact()
+    expect_right_copy_or_stop(ending, naming="damaged")
 
 
 make_piano(Random(0))

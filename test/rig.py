@@ -88,6 +88,7 @@ class Download(ExitStack):
         self.to_server, self.from_server = self.attach(socket.create_connection(("127.0.0.1", PORT)))
         self.commands = deque()  # Those that have been read, and not yet passed on.
         self.has_started = False
+        self.verified = {}  # For each file's name, how many bytes the server has called intact.
         self.deadline = time.monotonic() + seconds
 
     def attach(self, connection):
@@ -109,6 +110,9 @@ class Download(ExitStack):
                 reply += line
             if line.startswith(b"piece"):
                 reply += self.from_server.read(int(line.split()[-1]))
+            if command.startswith(b"got") and line == b"ok\n":
+                _, key, strength, size, _ = command.decode().split()
+                self.verified[f"{key}-{strength}.wav"] = int(size)
             self.to_client.sendall(damage(reply))
             yield reply
 
@@ -126,6 +130,11 @@ class Download(ExitStack):
             for _ in self.relay(damage):
                 pass
         return ending_of(self.client)
+
+    def expect_verified_intact(self):
+        for name, size in self.verified.items():
+            is_intact = (COPY / name).read_bytes()[:size] == (PIANO / name).read_bytes()[:size]
+            assert is_intact, f"what was verified of {name} is spoiled"
 
 
 def contents(folder):
