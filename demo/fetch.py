@@ -128,8 +128,9 @@ class Client:
         self.played = played
         self.piece_size = None
         self.sizes = {}  # The size of each note's recording.
-        self.reported = defaultdict(Prefix)  # Each note's latest report.
-        self.verified = defaultdict(Prefix)  # Each note's latest report that was answered `ok`.
+        # For each note, what the server counts as sent, and as verified.
+        self.sent = defaultdict(Prefix)
+        self.verified = defaultdict(Prefix)
         # For each `ok` or `damaged` to come, the note and prefix that it's about, if any.
         self.unanswered = deque()
         self.received = 0
@@ -149,14 +150,18 @@ class Client:
         return word, tuple(map(int, rest))
 
     def report(self, note, prefix):
-        self.reported[note] = prefix
+        self.sent[note] = prefix
         self.send("got", *note, prefix.size, prefix.hash.hexdigest())
         self.unanswered.append((note, prefix))
 
     def take_answer(self, word):
-        if (report := self.unanswered.popleft()) and word == "ok":
+        if report := self.unanswered.popleft():
             note, prefix = report
-            self.verified[note] = prefix
+            if word == "ok":
+                self.verified[note] = prefix
+            elif prefix.size <= self.verified[note].size + self.piece_size:
+                # The server goes back for the first unverified piece, but not for those behind it.
+                self.sent[note] = self.verified[note]
 
     def resume(self):
         self.send("hello")
@@ -169,31 +174,31 @@ class Client:
     def resume_file(self, note, size, beginning):
         found = self.folder.size(note)
         held = size if found >= size else found - found % self.piece_size
+        prefix = Prefix()
         # The beginning is reported by itself too, in case the tail is damaged.
         for end in sorted({min(beginning, held), held} - {0}):
-            before = self.reported[note]
-            self.report(note, before.followed_by(self.folder.read(note, before.size, end)))
+            prefix = prefix.followed_by(self.folder.read(note, prefix.size, end))
+            self.report(note, prefix)
             self.take_answer(self.read_line()[0])
+        self.sent[note] = self.verified[note]
 
         # A symbolic link goes even if it's intact, since it may lead to a file that's yet to be mended.
         if found > size or self.folder.path(note).is_symlink():
             self.folder.write(note, self.verified[note].size, b"")
 
-    def prefix_before(self, note, offset, size):
-        """Returns what a piece follows, or stops if the server can't have sent that piece now."""
-        if note in self.sizes and 0 < size == min(self.piece_size, self.sizes[note] - offset):
-            # The server goes on from the last piece, or after damage, from what's verified.
-            for prefix in self.verified[note], self.reported[note]:
-                if prefix.size == offset:
-                    return prefix
-        stop_for_damage()
+    def is_due(self, note, offset, size):
+        """Whether that's the next piece of one of the recordings."""
+        return (
+            note in self.sizes
+            and offset == self.sent[note].size
+            and 0 < size == min(self.piece_size, self.sizes[note] - offset)
+        )
 
     def store(self, note, offset, size):
-        before = self.prefix_before(note, offset, size)
         piece = self.input.read(size)
         self.folder.write(note, offset, piece)
         self.received += size
-        self.report(note, before.followed_by([piece]))
+        self.report(note, self.sent[note].followed_by([piece]))
 
     def download(self):
         for command in [("start",), *(("play", *note) for note in self.played)]:
@@ -204,7 +209,7 @@ class Client:
         waits = 0  # Since the last piece.
         while True:
             match self.read_line():
-                case "piece", (key, strength, offset, size):
+                case "piece", (key, strength, offset, size) if self.is_due((key, strength), offset, size):
                     self.store((key, strength), offset, size)
                     self.send("next")
                     waits = 0
