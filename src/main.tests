@@ -6,7 +6,7 @@ import server/scenarios {
   checkpoint, kill, remove_file, send_sigterm, start, write_bytes, write_bytes_until, write_file,
 }
 import ./player { Player }
-import ./samples { chunk, format_chunk, saying, wav_file, wav_of }
+import ./samples { chunk, format_chunk, format_of, saying, wav_file, wav_of }
 
 // Each recording has four pieces, and the first two are its beginning.
 const arguments: [Str] = [
@@ -489,6 +489,29 @@ test "what's before and after a file's sound doesn't count, and each has its own
 
     expect send("a", report(60, 1, slow[..1800])) == "ok\n"
     expect_ok("a", ["hold 0 60 1 60 1 0", "time 4294967295"])
+  })
+}
+
+// A file with 288,000 bytes of sound, at 48,000 frames a second.
+fn studio_file(tag: u16, frame_size: u16, bytes_per_second: u32) -> List<u8> {
+  format = format_of(tag, 48_000, frame_size, bytes_per_second)
+  wav_of(chunk("fmt ", format) + chunk("data", "x".repeat(288_000)))
+}
+
+test "PCM is timed by its frames, whatever bytes per second its header gives" with scenarios {
+  file = studio_file(1, 6, each(48_000, 0, 576_000))
+  scenarios.run(main, settings: long_arguments, files: [("piano/60-1.wav", file)], () => {
+    expect send("a", "hello\n") == "piano 60 60 1 600\nrecording 60 1 288044 144600\nok\n"
+    expect send("a", report(60, 1, file[..144_600])) == "ok\n"
+    expect_ok("a", ["hold 0 60 1 60 1 0", "time 501"])
+    expect send("a", "time 502\n") == "cut 0\nok\n"
+  })
+}
+
+test "another format, or one with empty frames, is timed by its bytes per second" with scenarios {
+  file = each(studio_file(2, 6, 48_000), studio_file(1, 0, 48_000))
+  scenarios.run(main, settings: long_arguments, files: [("piano/60-1.wav", file)], () => {
+    expect send("a", "hello\n") == "piano 60 60 1 600\nrecording 60 1 288044 24600\nok\n"
   })
 }
 

@@ -9,10 +9,26 @@ pub fn chunk(name: Str, contents: [u8]) -> List<u8> {
   concat([name, u32(contents.size).le_bytes(), contents, padding])
 }
 
+// The 16 bytes that begin a format, for one channel. The tag of PCM is 1.
+pub fn format_of(
+  tag: u16,
+  frames_per_second: u32,
+  frame_size: u16,
+  bytes_per_second: u32,
+) -> List<u8> {
+  concat([
+    tag.le_bytes(),
+    [1, 0],
+    frames_per_second.le_bytes(),
+    bytes_per_second.le_bytes(),
+    frame_size.le_bytes(),
+    [8, 0],
+  ])
+}
+
 // 8-bit mono.
 pub fn format_chunk(bytes_per_second: u32) -> List<u8> {
-  rate = bytes_per_second.le_bytes()
-  chunk("fmt ", concat([[1, 0, 1, 0], rate, rate, [1, 0, 8, 0]]))
+  chunk("fmt ", format_of(1, bytes_per_second, 1, bytes_per_second))
 }
 
 pub fn wav_of(chunks: [u8]) -> List<u8> { chunk("RIFF", concat(["WAVE", chunks])) }
