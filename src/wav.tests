@@ -1,4 +1,5 @@
-import ./samples { chunk, format_chunk, saying, wav_file, wav_of }
+import codec
+import ./samples { chunk, format_chunk, format_of, saying, wav_file, wav_of }
 
 fn sound_in(file: [u8]) -> Sound {
   find_sound(file.size, (offset, size) => copy (try file.slice(offset, offset + size)))
@@ -19,6 +20,55 @@ test "the longest beginning at the highest rate is the whole sound" {
 test "a second of 16-bit stereo has four bytes for each frame" {
   format = concat([[1, 0, 2, 0], u32(44_100).le_bytes(), u32(176_400).le_bytes(), [4, 0, 16, 0]])
   expect sound_in(wav_of(chunk("fmt ", format) + chunk("data", "lala"))).bytes_per_second == 176_400
+}
+
+fn rate_in(format: [u8]) -> u32 {
+  sound_in(wav_of(chunk("fmt ", format) + chunk("data", "la"))).bytes_per_second
+}
+
+// The 24 bytes that an extensible format adds. They end with a GUID, which says what the sound is.
+fn extension(guid: Str) -> List<u8> {
+  codec.from_hex("1600080004000000{guid}") else panic("a GUID is in hex")
+}
+
+test "PCM and floats go at the rate of their frames, and the rest at the rate that's stated" (
+  frames_per_second: u32,
+  frame_size: u16,
+  stated: u32,
+) {
+  pcm = extension("0100000000001000800000aa00389b71")
+  formats: List<(u16, List<u8>, Bool)> = [
+    (1, [], true),
+    (3, [], true),
+    (3, [0, 0], true),
+    (0xfffe, pcm, true),
+    (0xfffe, concat([pcm, "more"]), true),
+    (0xfffe, extension("0300000000001000800000aa00389b71"), true),
+    (2, [], false),
+    (2, pcm, false),
+    (0x101, [], false),
+    (0xfffe, [], false),
+    (0xfffe, copy pcm[..23], false),
+    (0xfffe, extension("0200000000001000800000aa00389b71"), false),
+    (0xfffe, extension("0100010000001000800000aa00389b71"), false),
+    (0xfffe, extension("0100000000001000800000aa00389b72"), false),
+  ]
+  for (tag, rest, is_pcm_or_float) in formats {
+    format = format_of(tag, frames_per_second, frame_size, stated) + rest
+    played = Int(frames_per_second) * frame_size
+    if is_pcm_or_float and 1 <= played <= 4_294_967_295 {
+      expect rate_in(format) == played
+    } else if stated > 0 {
+      expect rate_in(format) == stated
+    } else {
+      expect rate_in(format) fails :no_format
+    }
+  }
+}
+
+test "the rate of the frames counts up to 4294967295 bytes a second, and no further" {
+  expect rate_in(format_of(1, 65_537, 65_535, 100)) == 4_294_967_295
+  expect rate_in(format_of(1, each(0x8000_0000, 0x8000_0001), 2, 100)) == 100
 }
 
 test "other chunks don't count as sound" {
