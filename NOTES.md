@@ -50,6 +50,8 @@ None.
   it ends just where a whole chunk does. A missing last byte of padding counts as if it were there,
   but the padding between its chunks has to be there. It's served as it is on the disk.
 - A .wav file that's at least as long as its header says isn't checked beyond the end of its sound.
+- An extensible format is PCM or floating-point only if it has all 16 bytes of the standard GUID for one.
+- The server doesn't start if a recording's rate (see README.md) comes to 0.
 - The server doesn't start if a recording is a link to a file outside the piano's folder.
 - If a recording changes or goes while the server runs, each client that reaches an affected piece
   gets `error unreadable`, until the file is put back or the server is restarted.

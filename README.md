@@ -29,6 +29,17 @@ reads all of the files before it listens, which took 17 s for 10 GB, and keeps o
 | `--piece-bytes` | 65536 | The size of a piece, up to 1 MiB |
 | `--ahead` | 1s | How far ahead of its playing a held note's sound is sent |
 
+### What's trusted in a recording's header
+
+Beginnings and voices are timed by the recording's *rate*, in bytes per second.
+
+- For PCM and floating-point sound, plain or extensible, that's the header's frames per second
+  (`nSamplesPerSec`) times its bytes per frame (`nBlockAlign`).
+- If that's 0 or over 4294967295, and for other formats, it's the header's bytes per second
+  (`nAvgBytesPerSec`).
+
+The number of channels and the bits per sample are never read.
+
 ## The demo client
 
 It saves the files and can resume, but makes no sound, holds no notes and gives no range. It needs a

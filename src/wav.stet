@@ -15,6 +15,14 @@ const chunk_header_size = 8
 const format_size = 16
 const max_overstatement = 8  // Some headers give the size of the whole file, and not of the rest.
 
+// A format begins with a tag. An extensible one has its real tag at the start of a GUID.
+const pcm_tag = 1
+const float_tag = 3
+const extensible_tag = 0xfffe
+const guid_offset = 24
+const guid_size = 16
+const guid_after_tag: [u8] = [0, 0, 0, 0, 0x10, 0, 0x80, 0, 0, 0xaa, 0, 0x38, 0x9b, 0x71]
+
 // `bytes_at(offset, size)` reads part of the file, or returns none if the file ends first.
 pub fn find_sound<E>(file_size: Size, bytes_at: fn(Int, Int) -> List<u8>? fails E) -> Sound
     fails E | Error {
@@ -32,7 +40,9 @@ pub fn find_sound<E>(file_size: Size, bytes_at: fn(Int, Int) -> List<u8>? fails 
     size = chunk_size(chunk)
     start = offset + chunk_header_size
     if chunk.starts_with("fmt ") and size >= format_size {
-      rate = (bytes_at(start, format_size) else fail Error.cut_short).le32(8)
+      format = bytes_at(start, format_size) else fail Error.cut_short
+      has_guid = size >= guid_offset + guid_size
+      rate = rate_of(format, if has_guid { bytes_at(start + guid_offset, guid_size) } else { none })
     } else if chunk.starts_with("data") {
       bytes_per_second = rate else fail Error.no_format
       if bytes_per_second == 0 { fail Error.no_format }
@@ -43,6 +53,28 @@ pub fn find_sound<E>(file_size: Size, bytes_at: fn(Int, Int) -> List<u8>? fails 
 
     offset = start + Int(size).round_up(2)  // Chunks are padded to an even size.
   }
+}
+
+// Returns the bytes per second. A player of PCM or floats goes by their frames, so a header can get
+// its own figure wrong without anyone noticing.
+fn rate_of(format: [u8], guid: List<u8>?) -> u32? {
+  tag = try format.le16(0)
+  frames_per_second = try format.le32(4)
+  stated_rate = try format.le32(8)
+  frame_size = try format.le16(12)
+  match frames_per_second.checked_mul(frame_size) {
+    some(rate) if rate > 0 and is_pcm_or_float(tag, guid) => rate
+    else => stated_rate
+  }
+}
+
+fn is_pcm_or_float(tag: u16, guid: List<u8>?) -> Bool {
+  real_tag: u16? = match guid {
+    some(bytes) if tag == extensible_tag and bytes.ends_with(guid_after_tag) => bytes.le16(0)
+    else => tag
+  }
+
+  real_tag == pcm_tag or real_tag == float_tag
 }
 
 // A file may be a little shorter than its header says, if it ends just where a whole chunk does.
