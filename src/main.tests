@@ -181,16 +181,28 @@ fn looped_file(sound_size: Int, size: Int) -> List<u8> {
   wav_of(format_chunk(100) + sound + chunk("smpl", "0123456789".repeat(6)))[..size]
 }
 
-test "a whole file whose header overstates its size is served as it is" with scenarios {
-  (sound_size, size, says) =
-    each((8001, 8045, 8038), (8001, 8045, 8046), (8000, 8044, 8044), (8000, 8112, 8112))
-  file = saying(says, looped_file(sound_size, size))
+fn expect_served_as_it_is(file: [u8]) {
+  size = file.size
   scenarios.run(main, settings: arguments[..4], files: [("piano/60-1.wav", file)], () => {
     expect send("a", "hello\n") == "piano 60 60 1 65536\nrecording 60 1 {size} {size}\nok\n"
     begin("a")
     expect write_bytes("a", "next\n", 1s).bytes() == concat(["piece 60 1 0 {size}\n", file])
     expect send("a", report(60, 1, file) + "next\n") == "map 60 1 60 1\nplayable\nok\ncomplete\n"
   })
+}
+
+test "a whole file whose header overstates its size is served as it is" with scenarios {
+  (sound_size, size, says) =
+    each((8001, 8045, 8038), (8001, 8045, 8046), (8000, 8044, 8044), (8000, 8112, 8112))
+  expect_served_as_it_is(saying(says, looped_file(sound_size, size)))
+}
+
+test "an overstated file with a letter for padding ahead of its sound is served" with scenarios {
+  (sound_size, says) = each((8000, 8056), (8001, 8050))
+  var file =
+    wav_of(chunk("JUNK", "abc") + format_chunk(100) + chunk("data", "x".repeat(sound_size)))
+  file[23] = 'x'
+  expect_served_as_it_is(saying(says, file[..56 + sound_size]))
 }
 
 test "a file that's 9 bytes short, or has lost sound or loop points, is refused" with scenarios {

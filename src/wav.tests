@@ -147,6 +147,32 @@ test "the padding between chunks may be any byte, but an overstated file has to 
   expect sound_in(concat([file[..47], file[48..]])) fails :cut_short
 }
 
+// A file with 56 bytes ahead of its sound, one of which pads a chunk, and no padding after it.
+fn file_padded_with(padding: u8, sound_size: Int) -> List<u8> {
+  var file =
+    wav_of(chunk("JUNK", "abc") + format_chunk(100) + chunk("data", "x".repeat(sound_size)))
+  file[23] = padding
+  file[..56 + sound_size]
+}
+
+test "an overstated file is whole, whatever byte pads a chunk ahead of its sound" {
+  for padding in 0..256 {
+    expect sound_in(saying(8056, file_padded_with(u8(padding), 8000))).size == 8000
+    expect sound_in(saying(8050, file_padded_with(u8(padding), 8001))).size == 8001
+  }
+}
+
+test "a file that's cut short is refused, whatever byte pads a chunk ahead of its sound" {
+  loop_points = chunk("smpl", List.filled(60, u8(0)))
+  for padding in 0..256 {
+    even = file_padded_with(u8(padding), 8000)
+    looped = file_padded_with(u8(padding), 8001) + loop_points
+    expect sound_in(saying(8057, even)) fails :cut_short
+    expect sound_in(saying(8048, even[..8055])) fails :cut_short
+    expect sound_in(saying(8117, looped[..8122])) fails :cut_short
+  }
+}
+
 test "bytes beyond the size in a file's header do no harm" {
   file = wav_file(60, 1)
   expect sound_in(concat([file, "TAG"])) == sound_in(file)
