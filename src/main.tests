@@ -199,9 +199,8 @@ test "a whole file whose header overstates its size is served as it is" with sce
 
 test "an overstated file with a letter for padding ahead of its sound is served" with scenarios {
   (sound_size, says) = each((8000, 8056), (8001, 8050))
-  var file =
-    wav_of(chunk("JUNK", "abc") + format_chunk(100) + chunk("data", "x".repeat(sound_size)))
-  file[23] = 'x'
+  sound = chunk("data", "x".repeat(sound_size))
+  file = wav_of(chunk("JUNK", "abc", padding: 'x') + format_chunk(100) + sound)
   expect_served_as_it_is(saying(says, file[..56 + sound_size]))
 }
 

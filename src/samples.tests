@@ -4,9 +4,8 @@ import ./library { Library }
 import ./recording { Builder }
 import ./wav { Sound }
 
-pub fn chunk(name: Str, contents: [u8]) -> List<u8> {
-  padding = List.filled(contents.size % 2, u8(0))
-  concat([name, u32(contents.size).le_bytes(), contents, padding])
+pub fn chunk(name: Str, contents: [u8], padding: u8 = 0) -> List<u8> {
+  concat([name, u32(contents.size).le_bytes(), contents, List.filled(contents.size % 2, padding)])
 }
 
 // The 16 bytes that begin a format, for one channel. The tag of PCM is 1.

@@ -149,10 +149,8 @@ test "the padding between chunks may be any byte, but an overstated file has to 
 
 // A file with 56 bytes ahead of its sound, one of which pads a chunk, and no padding after it.
 fn file_padded_with(padding: u8, sound_size: Int) -> List<u8> {
-  var file =
-    wav_of(chunk("JUNK", "abc") + format_chunk(100) + chunk("data", "x".repeat(sound_size)))
-  file[23] = padding
-  file[..56 + sound_size]
+  sound = chunk("data", "x".repeat(sound_size))
+  wav_of(chunk("JUNK", "abc", padding) + format_chunk(100) + sound)[..56 + sound_size]
 }
 
 test "an overstated file is whole, whatever byte pads a chunk ahead of its sound" {
@@ -171,6 +169,48 @@ test "a file that's cut short is refused, whatever byte pads a chunk ahead of it
     expect sound_in(saying(8048, even[..8055])) fails :cut_short
     expect sound_in(saying(8117, looped[..8122])) fails :cut_short
   }
+}
+
+fn verdict_on(file: [u8]) -> Text {
+  sound = sound_in(file) catch problem { return problem.message }
+  "{sound}"
+}
+
+test "the padding ahead of the sound makes no difference, however a file is cut or overstated" (
+  before: Chunks,
+  after: Chunks,
+  padding: u8,
+  is_sound_odd: Bool,
+) {
+  // It's long enough to hold any of these chunks, if its size were read a byte early.
+  sound = chunk("data", List.filled(5000 + Int(is_sound_odd), u8(0)))
+  rest = sound + after.flat_map(contents => chunk("smpl", contents))
+  files = [0, padding, 'a' + padding % 26].map(byte => {
+    others = before.flat_map(contents => chunk("bext", contents, padding: byte))
+    wav_of(others + format_chunk(100) + others + rest)
+  })
+
+  for size in files[0].size - 10..=files[0].size {
+    for stated in size..=size + 10 {
+      verdicts = files.map(file => verdict_on(saying(stated - 8, file[..size])))
+      for verdict in verdicts { expect verdict == verdicts[0] }
+    }
+  }
+}
+
+test "missing padding ahead of the sound doesn't hide a cut, even if what's left looks whole" {
+  // Read a byte late, the chunk after JUNK is empty, and what's in it passes for more chunks.
+  decoy = concat([[0], chunk("data", "lala"), "end"])
+  long_decoy = concat([[0], "data", u32(20).le_bytes()])
+  rest = each(
+    chunk("data", decoy),
+    chunk("smpl", decoy),
+    chunk("LIST", long_decoy) + chunk("data", "la".repeat(7)),
+    concat([chunk("LIST", long_decoy)[..17], chunk("data", "l")[..9], chunk("smpl", "points")]),
+  )
+  body = concat(["WAVE", format_chunk(100), chunk("JUNK", "abc")[..11], rest])
+  file = concat(["RIFF", u32(body.size).le_bytes(), body])
+  expect sound_in(file[..file.size - each(1..=6)]) fails :cut_short
 }
 
 test "bytes beyond the size in a file's header do no harm" {
