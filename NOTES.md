@@ -49,6 +49,8 @@ None.
 - A .wav file that's shorter than its header says is cut short, unless that's by 8 bytes at most and
   it ends just where a whole chunk does. A missing last byte of padding counts as if it were there,
   but the padding between its chunks has to be there. It's served as it is on the disk.
+- In such a file, a letter where padding belongs ahead of the sound counts as padding. But rule 7 comes
+  first: if the letter also starts a run of chunks that ends in cut sound or loop points, it's cut short.
 - A .wav file that's at least as long as its header says isn't checked beyond the end of its sound.
 - An extensible format is PCM or floating-point only if it has all 16 bytes of the standard GUID for one.
 - The server doesn't start if a recording's rate (see README.md) comes to 0.

@@ -40,6 +40,11 @@ Beginnings and voices are timed by the recording's *rate*, in bytes per second.
 
 The number of channels and the bits per sample are never read.
 
+A header may overstate its file's size by 8 bytes and a last byte of padding, if no chunk is cut. Padding
+ahead of the sound may be any byte. But in a file that's overstated, a letter as padding after the sound
+can't always be told from missing padding, so a whole recording may be refused as cut short. Make that
+byte 0, or correct the size.
+
 ## The demo client
 
 It saves the files and can resume, but makes no sound, holds no notes and gives no range. It needs a

@@ -87,21 +87,54 @@ fn is_cut_short<E>(
   if file_size >= stated_size { return false }
   if stated_size - file_size.round_up(2) > max_overstatement { return true }
 
-  var offset = file_header_size
+  var offset = file_header_size, is_past_sound = false
   loop {
-    end = chunk_end(offset, bytes_at(offset, chunk_header_size) else return true)
+    header = bytes_at(offset, chunk_header_size) else return true
+    end = chunk_end(offset, header)
     offset = end.round_up(2)
     if offset >= file_size { return end > file_size }
+    if header.starts_with("data") { is_past_sound = true }
 
     // If a chunk starts where padding belongs, going on a byte late could take its contents for
-    // whole chunks.
+    // whole chunks. Ahead of the sound, a letter is still padding unless that would hide a cut.
     if end < offset
-        and bytes_at(end, chunk_header_size) is some(early)
-        and early[0].is_letter()
-        and chunk_end(end, early) <= stated_size {
+        and likely_header(end, stated_size, bytes_at) is not none
+        and (is_past_sound or leads_to_cut(end, file_size, stated_size, bytes_at)) {
       return true
     }
   }
+}
+
+// Whether chunks that start here, padded or not, end partway through the sound or the loop points.
+fn leads_to_cut<E>(
+  start: Int,
+  file_size: Size,
+  stated_size: Int,
+  bytes_at: fn(Int, Int) -> List<u8>? fails E,
+) -> Bool fails E {
+  var offset = start
+  loop {
+    header = likely_header(offset, stated_size, bytes_at) else return false
+    offset = chunk_end(offset, header)
+    if offset > file_size {
+      return header.starts_with("data") or header.starts_with("smpl")
+    }
+
+    if chunk_size(header) % 2 == 1 and likely_header(offset, stated_size, bytes_at) is none {
+      offset += 1
+    }
+  }
+}
+
+// Returns the bytes here, if they pass for the header of a chunk that fits in the file's stated
+// size.
+fn likely_header<E>(
+  offset: Int,
+  stated_size: Int,
+  bytes_at: fn(Int, Int) -> List<u8>? fails E,
+) -> List<u8>? fails E {
+  header = try bytes_at(offset, chunk_header_size)
+  if header[0].is_letter() and chunk_end(offset, header) <= stated_size { header } else { none }
 }
 
 fn chunk_end(offset: Int, header: [u8]) -> Int { offset + chunk_header_size + chunk_size(header) }
