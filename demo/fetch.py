@@ -195,6 +195,8 @@ class Client:
         )
 
     def store(self, note, offset, size):
+        if not self.is_due(note, offset, size):
+            stop_for_damage()
         piece = self.input.read(size)
         self.folder.write(note, offset, piece)
         self.received += size
@@ -209,7 +211,7 @@ class Client:
         waits = 0  # Since the last piece.
         while True:
             match self.read_line():
-                case "piece", (key, strength, offset, size) if self.is_due((key, strength), offset, size):
+                case "piece", (key, strength, offset, size):
                     self.store((key, strength), offset, size)
                     self.send("next")
                     waits = 0
