@@ -42,8 +42,9 @@ The number of channels and the bits per sample are never read.
 
 A header may overstate its file's size by 8 bytes and a last byte of padding, if no chunk is cut. Padding
 ahead of the sound may be any byte. But in a file that's overstated, a letter as padding after the sound
-can't always be told from missing padding, so a whole recording may be refused as cut short. Make that
-byte 0, or correct the size.
+can't always be told from missing padding, so a whole recording may be refused as cut short. So is one
+whose bytes also read as an unpadded file that has lost some of its sound or loop points. Make the
+padding 0, or correct the size.
 
 ## The demo client
 
@@ -59,8 +60,9 @@ with 1. Run it again to mend the copy.
 - **It never writes through a link.** A recording that's a symbolic link is replaced by a plain file, and
   so is a hard link that needs mending. What's intact is copied, and not fetched again. The folder itself
   may be a link.
-- **It stops if a `piece` line is damaged,** and never writes over what's verified. If the line passes
-  for another piece that's due, it may only find out at the end, or after a minute of silence.
+- **A damaged `piece` line ends in a right copy or a stop,** and never spoils what's verified. If the
+  line passes for another piece that's due, the stop may only come at the end, or after a minute of
+  silence.
 
 ## The order
 
