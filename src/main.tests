@@ -106,6 +106,9 @@ pub fn TestPiano.begin(self, connection: Str) {
   expect send(connection, @got(63, 1, 600)).ends_with("playable\nok\n")
 }
 
+// The map that `begin` leads to.
+pub const first_map: Text = List.filled_by(7, i => "map {60 + i} 1 63 1\n").join("")
+
 // Sends text on the named connection, which stays open, and returns what arrives within a second.
 pub fn send(connection: Str, text: Str) -> Text {
   write_bytes(connection, text, 1s).bytes().utf8_lossy()

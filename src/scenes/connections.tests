@@ -1,6 +1,8 @@
 // What ends a connection.
 import server/scenarios { checkpoint, send_sigterm, write_bytes }
-import ../main { expect_ok, expect_refusal, send, tiny_piano, wrong_hash }
+import ../main {
+  expect_ok, expect_refusal, first_map, send, short_sound, timed_piano, tiny_piano, wrong_hash,
+}
 
 test "a bad line closes the connection" with scenarios {
   tiny_piano().serve(piano => {
@@ -14,6 +16,15 @@ test "a bad line closes the connection" with scenarios {
     expect_refusal("h", "play 66 1\n", "no_such_note")
     expect_refusal("i", "next\n", "not_started")
     expect_refusal("j", "play 60 99999999999999999999\n", "bad_command")
+  })
+}
+
+test "spaces, leading zeros and a hash's case don't matter, but a command's does" with scenarios {
+  timed_piano(short_sound).serve(piano => {
+    hash = piano.got(63, 1, 600).trim_prefix("got 63 1 600 ").trim().upper_ascii()
+    expect send("a", "got  063 1 0600 {hash}\r\n") == "ok\n"
+    expect send("a", "start\n") == first_map + "playable\nok\n"
+    expect_refusal("a", "NEXT\n", "bad_command")
   })
 }
 

@@ -1,7 +1,11 @@
 // Feeding and cutting voices.
 import tasks
 import server/scenarios
-import ../main { exchange, expect_ok, expect_refusal, long_sound, send, timed_piano, wrong_hash }
+import ../main {
+  exchange, expect_ok, expect_refusal, first_map, long_sound, piano_of, send, short_sound,
+  timed_piano, wrong_hash,
+}
+import ../samples { chunk, format_chunk, wav_of }
 
 test "a held note is sent sound for a second ahead, and no more" with scenarios {
   timed_piano(long_sound).serve(piano => {
@@ -96,6 +100,35 @@ test "a voice isn't cut if all of its sound is verified" with scenarios {
     piano.begin("a")
     expect send("a", piano.got(63, 1, 10_044)).ends_with("ok\n")
     expect_ok("a", ["hold 0 63 1 63 1 0", "time 99999"])
+  })
+}
+
+test "a voice is fed the rest of its file, even when all of its sound is sent" with scenarios {
+  tags = chunk("LIST", "i".repeat(1192))
+  file = wav_of(format_chunk(1000) + chunk("data", "x".repeat(556)) + tags)
+  piano_of(List.filled(7, file)).serve(piano => {
+    piano.begin("a")
+    expect_ok("a", ["hold 0 63 1 63 1 0"])
+    piano.expect_pieces("a", "63-1@600 63-1@1200 61-1@0")
+    expect_ok("a", ["time 9000"])
+  })
+}
+
+test "a voice that ran out is kept if enough is verified before the next time" with scenarios {
+  timed_piano(short_sound).serve(piano => {
+    piano.begin("a")
+    expect_ok("a", ["hold 0 63 1 63 1 0", "hold 1 63 1 63 1 700"])
+    expect send("a", piano.got(63, 1, 1200)) == "ok\n"
+    expect_ok("a", ["time 700"])
+  })
+}
+
+test "a voice that's cut leaves the map as it was" with scenarios {
+  timed_piano(short_sound).serve(piano => {
+    piano.begin("a")
+    expect_ok("a", ["hold 0 63 1 63 1 0", "hold 1 63 1 63 1 700"])
+    expect send("a", "time 700\n") == "cut 0\nok\n"
+    expect send("a", "start\n") == first_map + "ok\n"
   })
 }
 

@@ -1,7 +1,10 @@
 // Sending pieces, checking them and resuming.
 import tasks
 import server/scenarios { kill, remove_file, write_bytes, write_file }
-import ../main { exchange, expect_ok, expect_refusal, send, tiny_piano, wrong_hash }
+import ../main {
+  exchange, expect_ok, expect_refusal, first_map, send, short_sound, timed_piano, tiny_piano,
+  wrong_hash,
+}
 import ../player { Player }
 import ../samples { wav_file }
 
@@ -54,6 +57,16 @@ test "a client that hasn't reported its pieces is told to wait" with scenarios {
   })
 }
 
+test "sending goes back only for a report of the first unverified piece" with scenarios {
+  timed_piano(short_sound).serve(piano => {
+    _ = send("a", "start\n" + "next\n".repeat(14))
+    expect send("a", "got 60 1 1200 {wrong_hash}\nnext\n") == "damaged 60 1 0\nwait\n"
+    expect send("a", "got 60 1 600 {wrong_hash}\n") == "damaged 60 1 0\n"
+    piano.expect_pieces("a", "60-1@0 60-1@600")
+    expect send("a", "next\n") == "wait\n"
+  })
+}
+
 test "a client resumes after a restart, and is sent no map that's worse than it had"
     with scenarios {
   tiny_piano().serve(piano => {
@@ -65,6 +78,18 @@ test "a client resumes after a restart, and is sent no map that's worse than it 
     expect send("b", piano.got(60, 1, 80) + piano.got(63, 2, 144) + "start\n") == before
     expect send("b", piano.got(60, 2, 40)) == "ok\n"
     piano.expect_pieces("b", "60-2@40")
+  })
+}
+
+test "after a restart with longer beginnings, a note is silent until its beginning is whole"
+    with scenarios {
+  timed_piano(short_sound).serve(piano => {
+    piano.begin("a")
+    kill()
+    piano.with_option("--beginning=1s").start()
+    expect send("b", piano.got(63, 1, 600) + "start\n") == "ok\nok\n"
+    piano.expect_pieces("b", "63-1@600")
+    expect send("b", piano.got(63, 1, 1200)) == first_map + "playable\nok\n"
   })
 }
 

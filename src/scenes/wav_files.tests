@@ -58,6 +58,13 @@ test "a file that's 9 bytes short, or has lost sound or loop points, is refused"
   })
 }
 
+test "missing padding after the sound doesn't hide a cut, whatever the chunk is" with scenarios {
+  // Read a byte late, this LIST is empty, and its zeros pass for more empty chunks.
+  sound = chunk("data", "x".repeat(8001))[..8009]
+  whole = wav_of(concat([format_chunk(1000), sound, chunk("LIST", List.filled(60, u8(0)))]))
+  piano_of([saying(8105, whole[..8110])]).install(piano => piano.expect_no_start("is cut short"))
+}
+
 test "what's before and after a file's sound doesn't count, and each has its own rate"
     with scenarios {
   // These have 400 bytes ahead of 1,400 of sound, and then 608 of loop points.
