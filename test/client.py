@@ -9,9 +9,10 @@ from itertools import product
 from pathlib import Path
 
 from rig import (
-    COPY, DEMO, OUTSIDE, PIANO, Download, contents, damaging_once, expect_right_copy,
-    expect_right_copy_or_stop, fetch, flip_byte, link, remove, serving,
+    COPY, DEMO, OUTSIDE, Download, contents, damaging_once, expect_right_copy,
+    expect_right_copy_or_stop, fetch, flip_byte, link, remove,
 )
+from server import PIANO, serving
 
 CHANGES = {"deleted": Path.unlink, "changed": lambda path: flip_byte(path, 100)}
 
@@ -156,5 +157,5 @@ class DamagedLines(unittest.TestCase):
 
 
 subprocess.run([sys.executable, DEMO / "make_piano.py", PIANO], check=True)
-with serving(piece_size=8192):
+with serving("--piece-bytes=8192"):
     unittest.main()

@@ -4,15 +4,15 @@
 import math
 import os
 import shutil
-import wave
 from contextlib import contextmanager
 from itertools import count
 from random import Random
 
 from rig import (
-    COPY, OUTSIDE, PIANO, Download, contents, damaging_once, expect_right_copy,
-    expect_right_copy_or_stop, fetch, flip_byte, link, remove, serving,
+    COPY, OUTSIDE, Download, contents, damaging_once, expect_right_copy,
+    expect_right_copy_or_stop, fetch, flip_byte, link, remove,
 )
+from server import PIANO, serving, write_wav
 
 RUNS = int(os.environ.get("RUNS", 100))
 PIECE_SIZE = 100
@@ -23,9 +23,7 @@ def make_piano(random):
     """Each recording has from one to five pieces, of which up to two are its beginning."""
     PIANO.mkdir()
     for index, name in enumerate(NAMES):
-        with wave.open(str(PIANO / name), "wb") as file:
-            file.setparams((1, 1, 200, 0, "NONE", ""))
-            file.writeframes(random.randbytes(56 + 50 * index))
+        write_wav(PIANO / name, random.randbytes(56 + 50 * index), bytes_per_second=200)
 
 
 def change(path, random):
@@ -128,7 +126,7 @@ def damage_a_line(random):
 
 
 make_piano(Random(0))
-with serving(PIECE_SIZE):
+with serving(f"--piece-bytes={PIECE_SIZE}"):
     for check in [change_a_file, start_with_links, link_on_the_way, damage_a_line]:
         for seed in range(RUNS):
             remove(COPY)

@@ -1,22 +1,18 @@
 #!/usr/bin/env python3
 """Fills a server that has few file descriptors. A newcomer is told `full`, those who are in can
 still be sent pieces, and a place that's given up can be taken."""
-import os
 import resource
-import socket
-import subprocess
 import time
-import wave
+
+from server import PIANO, connect, serving, write_wav
 
 DESCRIPTORS = 128
-PORT = int(os.environ["PORT"])
 FULL = b"error full the server is full\n"
 
 
 def join():
     """Returns a new client, and the first line that it gets."""
-    with socket.create_connection(("127.0.0.1", PORT), timeout=30) as connection:
-        client = connection.makefile("rwb")
+    client = connect()
     return client, ask(client, b"start\n")
 
 
@@ -47,18 +43,11 @@ def fill_and_check():
     assert line == b"ok\n", line
 
 
-os.mkdir("piano")
-with wave.open("piano/60-1.wav", "wb") as file:
-    file.setparams((1, 1, 100, 0, "NONE", ""))
-    file.writeframes(bytes(100))
+def limit_descriptors():
+    resource.setrlimit(resource.RLIMIT_NOFILE, (DESCRIPTORS, DESCRIPTORS))
 
-with subprocess.Popen(
-    [os.environ["PROGRAM"], "--listen", f"127.0.0.1:{PORT}", "--piano", "piano"],
-    stdout=subprocess.PIPE,
-    preexec_fn=lambda: resource.setrlimit(resource.RLIMIT_NOFILE, (DESCRIPTORS, DESCRIPTORS)),
-) as server:
-    try:
-        assert server.stdout.readline().startswith(b"listening")
-        fill_and_check()
-    finally:
-        server.terminate()
+
+PIANO.mkdir()
+write_wav(PIANO / "60-1.wav", bytes(100))
+with serving(preexec_fn=limit_descriptors):
+    fill_and_check()

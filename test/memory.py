@@ -3,12 +3,9 @@
 hold every voice, and resume with the whole piano."""
 import hashlib
 import os
-import socket
-import subprocess
-import wave
 from pathlib import Path
 
-PORT = int(os.environ["PORT"])
+from server import connect, serving, write_wav
 
 
 def report(key, strength, held):
@@ -24,9 +21,7 @@ def make_piano(folder, keys, strengths):
         for strength in range(1, strengths + 1):
             path = folder / f"{key}-{strength}.wav"
             is_first = not lines
-            with wave.open(str(path), "wb") as file:
-                file.setparams((1, 1, 100, 0, "NONE", ""))
-                file.writeframes(bytes(5000 if is_first else 100))
+            write_wav(path, bytes(5000 if is_first else 100))
             if is_first:
                 holds = "".join(f"hold {voice} 0 1 0 1 0\n" for voice in range(256))
                 lines += [report(0, 1, path.read_bytes()[:4096]), holds, "time 99999\n", holds]
@@ -42,8 +37,7 @@ def send(client, lines):
 def fill():
     crowd = []
     for _ in range(500):
-        with socket.create_connection(("127.0.0.1", PORT), timeout=30) as connection:
-            client = connection.makefile("rwb")
+        client = connect()
         send(client, b"play 0 1\n")
         if (line := client.readline()) != b"ok\n":
             break
@@ -55,23 +49,14 @@ def fill():
 def check(keys, strengths):
     folder = Path(f"piano-{keys}-{strengths}")
     lines = make_piano(folder, keys, strengths)
-    options = [f"--listen=127.0.0.1:{PORT}", f"--piano={folder}", "--piece-bytes=4096"]
-    with subprocess.Popen(
-        [os.environ["PROGRAM"], *options],
-        stdout=subprocess.PIPE,
-        env=os.environ | {"STET_MEMORY": "32M"},
-    ) as server:
-        try:
-            assert server.stdout.readline().startswith(b"listening")
-            for client in fill():
-                send(client, lines + b"start\nnext\n")
-                cuts = 0
-                while (line := client.readline()) != b"complete\n":
-                    assert line, f"a client of {folder} was dropped"
-                    cuts += line.startswith(b"cut ")
-                assert cuts == 256, cuts
-        finally:
-            server.terminate()
+    with serving("--piece-bytes=4096", piano=folder, env=os.environ | {"STET_MEMORY": "32M"}):
+        for client in fill():
+            send(client, lines + b"start\nnext\n")
+            cuts = 0
+            while (line := client.readline()) != b"complete\n":
+                assert line, f"a client of {folder} was dropped"
+                cuts += line.startswith(b"cut ")
+            assert cuts == 256, cuts
 
 
 # A client's tables grow in steps, so its memory for each note depends on how many there are.

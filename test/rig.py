@@ -9,24 +9,13 @@ from collections import deque
 from contextlib import ExitStack, contextmanager, suppress
 from pathlib import Path
 
+from server import PIANO, PORT
+
 DEMO = Path(__file__).parent.parent / "demo"
-PORT = int(os.environ["PORT"])
-PIANO = Path("piano")
 COPY = Path("copy")
 OUTSIDE = Path("outside")
 WINDOW = 8  # How many `next`s the client keeps on their way.
 PATIENCE = 45  # Seconds. A client that hangs mustn't be saved by its own timeout, which is 60.
-
-
-@contextmanager
-def serving(piece_size):
-    options = [f"--listen=127.0.0.1:{PORT}", f"--piano={PIANO}", f"--piece-bytes={piece_size}"]
-    with subprocess.Popen([os.environ["PROGRAM"], *options], stdout=subprocess.PIPE) as server:
-        try:
-            assert server.stdout.readline().startswith(b"listening")
-            yield
-        finally:
-            server.terminate()
 
 
 @contextmanager
