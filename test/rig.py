@@ -19,8 +19,8 @@ PATIENCE = 45  # Seconds. A client that hangs mustn't be saved by its own timeou
 
 
 @contextmanager
-def running_client(port, folder):
-    command = [sys.executable, DEMO / "fetch.py", f"127.0.0.1:{port}", folder]
+def running_client(port, folder, *played):
+    command = [sys.executable, DEMO / "fetch.py", f"127.0.0.1:{port}", folder, *played]
     pipes = {"stdout": subprocess.PIPE, "stderr": subprocess.PIPE}
     with subprocess.Popen(command, text=True, **pipes) as client:
         try:
@@ -40,9 +40,9 @@ def ending_of(client):
     return complaint
 
 
-def fetch(folder=COPY):
+def fetch(folder=COPY, *played):
     """An undisturbed run."""
-    with running_client(PORT, folder) as client:
+    with running_client(PORT, folder, *played) as client:
         return ending_of(client)
 
 

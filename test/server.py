@@ -17,10 +17,14 @@ def write_wav(path, sound, bytes_per_second=100):
         file.writeframes(sound)
 
 
+def server_command(*options, piano=PIANO):
+    return [os.environ["PROGRAM"], f"--listen=127.0.0.1:{PORT}", f"--piano={piano}", *options]
+
+
 @contextmanager
 def serving(*options, piano=PIANO, **popen_options):
     """The server is listening within the `with` block, and is stopped after it."""
-    command = [os.environ["PROGRAM"], f"--listen=127.0.0.1:{PORT}", f"--piano={piano}", *options]
+    command = server_command(*options, piano=piano)
     with subprocess.Popen(command, stdout=subprocess.PIPE, **popen_options) as server:
         try:
             assert server.stdout.readline().startswith(b"listening")
