@@ -83,7 +83,7 @@ fn read_recording(file: io.File, piece_size: PieceSize, beginning: Duration) -> 
   }
 
   file_size = file.size()
-  sound = wav.find_sound(file_size, (offset, size) => file.read_exact(offset, size))
+  sound = wav.find_sound(file, file_size)
   if file_size < sound.start + sound.size { fail wav.Error.cut_short }  // It's still growing.
 
   var builder = Builder(), offset = 0

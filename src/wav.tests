@@ -1,8 +1,16 @@
 import codec
 import ./samples { chunk, format_chunk, format_of, saying, wav_file, wav_of }
 
+type InMemory { bytes: [u8] }
+
+InMemory is Source {
+  fn bytes_at(self, offset: Int, size: Int) -> List<u8>? {
+    copy (try @bytes.slice(offset, offset + size))
+  }
+}
+
 fn sound_in(file: [u8]) -> Sound {
-  find_sound(file.size, (offset, size) => copy (try file.slice(offset, offset + size)))
+  find_sound(InMemory { bytes: file }, file.size) catch io.Error(_) { panic("memory can be read") }
 }
 
 test "a beginning is the header and the first moments of sound" {
