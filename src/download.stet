@@ -159,6 +159,8 @@ pub fn Download.verify(edit self, note: Note, count: Size, digest: Digest) -> Ve
   :intact(if is_newly_playable { @map.add(note) } else { [] })
 }
 
+pub fn Download.is_all_sent(self) -> Bool { @progress.all((_, progress) => progress.is_all_sent()) }
+
 pub fn Download.is_complete(self) -> Bool {
   claim result
     == every _, progress in @progress { progress.verified == progress.recording.pieces.size }

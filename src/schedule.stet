@@ -5,33 +5,7 @@ import ./keyboard { KeyRange, Keyboard, Note, all_keys }
 import ./spread { Spread }
 import ./voices { Voices, has_short_voice, is_most_urgent }
 
-const middle_c = 60
-
-// The most urgent comes first. Short voices go between the spread's beginnings and the rest, and
-// neither waits for the musician's range, since notes would be silent if they did.
-type Tier = spread_inside | spread_outside | rest_inside | rest_outside
-
-// The order within a tier.
-type Stage =
-  | spread_beginning
-  | played_beginning
-  | near_beginning
-  | played_tail
-  | other_beginning
-  | other_tail
-
-// These compare field by field, and the least is sent first.
-data Priority {
-  tier: Int,
-  stage: Int,
-  depth: Int,  // Played notes are covered first, tails grow evenly, and strengths get ever finer.
-  age: Int,    // This is less for a note that was played later.
-  from_middle_c: Int,
-}
-
-Priority is Ordered
-
-// Returns none once every piece has been sent.
+// Follows the seven steps of README.md's order. Returns none once every piece has been sent.
 pub fn pick(download: Download, interests: Interests, voices: Voices, range: KeyRange) -> Note? {
   claim (result is none) == every _, progress in download.progress { progress.is_all_sent() }
   claim if result is some(note) {
@@ -57,14 +31,125 @@ pub fn pick(download: Download, interests: Interests, voices: Voices, range: Key
   }
 
   // Unless it's for a short voice, the piece has the least priority.
-  claim if result is some(note)
-      and (lacks_spread_beginning(download, note) or not has_short_voice(voices, download)) {
-    any at, entry in download.progress.entry_list() {
-      entry.key == note and is_first_of(download, interests, range, at, download.progress.size)
+  claim if result is some(note) {
+    if lacks_spread_beginning(download, note) {
+      is_first_in_spread(download, interests, range, note)
+    } else {
+      has_short_voice(voices, download) or is_first_of_rest(download, interests, range, note)
     }
   }
 
-  spread = Spread.of(download.map)
+  if download.is_all_sent() { return none }
+  if first_in_spread(download, interests, range) is some(note) { return note }  // Step 1.
+  if voices.most_urgent(download, range) is some(note) { return note }          // Step 2.
+  first_of_rest(download, interests, range)                                     // Steps 3 to 7.
+}
+
+// The order within step 1. These compare field by field, and the least is sent first.
+data SpreadPriority {
+  is_outside: Bool,
+  cover_age: Int,  // This is less if it covers a note that was played later.
+  tie_break: TieBreak,
+  key: Int,
+}
+
+SpreadPriority is Ordered
+
+fn priority_in_spread(note: Note, range: KeyRange, interest: Interest) -> SpreadPriority {
+  SpreadPriority {
+    is_outside: not range.has(note),
+    cover_age: -interest.cover_turn,
+    tie_break: TieBreak(note, interest),
+    key: note.key,
+  }
+}
+
+// Steps 3 to 7, in order.
+type Step = played_beginning | near_beginning | played_tail | other_beginning | other_tail
+
+table step_of(is_tail: Bool, level: Level) -> Step {
+  false | :played             => :played_beginning
+  false | :near               => :near_beginning
+  true  | :played             => :played_tail
+  false | :untouched          => :other_beginning
+  true  | :near or :untouched => :other_tail
+}
+
+// The order of those steps, and within each. These compare field by field too.
+data Priority {
+  is_outside: Bool,  // The steps are done inside the range, and then outside it.
+  step: Int,
+  depth: Int,  // Tails grow evenly, and strengths get ever finer.
+  tie_break: TieBreak,
+}
+
+Priority is Ordered
+
+fn priority_of(
+  note: Note,
+  progress: Progress,
+  keyboard: Keyboard,
+  range: KeyRange,
+  interest: Interest,
+) -> Priority {
+  step = step_of(progress.is_beginning_sent(), interest.level)
+  depth = match step {
+    :played_beginning | :near_beginning => 0
+    :other_beginning => halvings_to_reach(note, keyboard)
+    :played_tail | :other_tail => progress.sent
+  }
+
+  Priority {
+    is_outside: not range.has(note),
+    step: Int(step),
+    depth,
+    tie_break: TieBreak(note, interest),
+  }
+}
+
+// Within any step but the second, the later played goes first, and then the nearer to middle C.
+data TieBreak { age: Int, from_middle_c: Int }
+
+TieBreak is Ordered
+
+const middle_c = 60
+
+fn TieBreak.new(note: Note, interest: Interest) -> TieBreak {
+  TieBreak { age: -interest.turn, from_middle_c: (note.key - middle_c).abs() }
+}
+
+// Returns 0 for the middle strength, 1 for the middle of each half, and so on.
+fn halvings_to_reach(note: Note, keyboard: Keyboard) -> Int {
+  var low = 1, high = Int(keyboard.strengths), halvings = 0
+  while low < high {
+    middle = (low + high) / 2
+    if note.strength == middle { break }
+    if note.strength < middle { high = middle - 1 } else { low = middle + 1 }
+    halvings += 1
+  }
+
+  halvings
+}
+
+fn first_in_spread(download: Download, interests: Interests, range: KeyRange) -> Note? {
+  claim match result {
+    some(note) => is_first_in_spread(download, interests, range, note)
+    none => every note: Note { not lacks_spread_beginning(download, note) }
+  }
+
+  lacking = Spread.of(download.map).notes().filter(note => {
+    download.progress.get(note) is some(progress) and not progress.is_beginning_sent()
+  })
+
+  prove every note: Note { lacking.has(note) == lacks_spread_beginning(download, note) }
+  lacking.min_by(note => priority_in_spread(note, range, interests.get(note)))
+}
+
+// Returns the recording that has the least priority, of those with an unsent piece.
+fn first_of_rest(download: Download, interests: Interests, range: KeyRange) -> Note? {
+  claim (result is none) == every _, progress in download.progress { progress.is_all_sent() }
+  claim if result is some(note) { is_first_of_rest(download, interests, range, note) }
+
   var best: (Note, Priority)? = none
   spec var seen = 0
   spec var best_at = 0
@@ -79,29 +164,18 @@ pub fn pick(download: Download, interests: Interests, voices: Voices, range: Key
       every at in 0..seen { priority_at(download, interests, range, at) is none }
     }
 
-    invariant if best is some((chosen, least)) {
-      (least.stage == 0) == lacks_spread_beginning(download, chosen)
-        and least.tier == tier_number(download, range, chosen)
-    }
-
-    invariant every other: Note {
-      if has_unsent_piece(download, other) and not _rest.has(other) {
-        best is some((_, least)) and least.tier <= tier_number(download, range, other)
-      }
-    }
-
     spec seen += 1
     if progress.is_all_sent() { continue }
-    priority = priority_of(note, progress, spread, range, interests.get(note))
+    priority = priority_of(note, progress, download.map.keyboard, range, interests.get(note))
     if best is some((_, least)) and least <= priority { continue }
     best = (note, priority)
     spec best_at = seen - 1
   }
 
-  (usual, priority) = try best
-  if priority.stage == Int(Stage.spread_beginning) { return usual }
-  voices.most_urgent(download, range) else usual
+  (try best).0
 }
+
+// The rest of this file is only for proofs.
 
 // A range that takes in all of the piano's keys, or none of them, leaves the order alone. Nothing
 // calls this. It isn't a lemma, since that would have to prove that `pick` never panics too.
@@ -145,6 +219,31 @@ pub spec fn must_wait_for(
   has_unsent_piece(download, other) and not is_most_urgent(voices, download, range, note)
 }
 
+spec fn is_first_in_spread(
+  download: Download,
+  interests: Interests,
+  range: KeyRange,
+  note: Note,
+) -> Bool {
+  lacks_spread_beginning(download, note) and every other: Note {
+    if lacks_spread_beginning(download, other) {
+      priority_in_spread(note, range, interests.get(note))
+        <= priority_in_spread(other, range, interests.get(other))
+    }
+  }
+}
+
+spec fn is_first_of_rest(
+  download: Download,
+  interests: Interests,
+  range: KeyRange,
+  note: Note,
+) -> Bool {
+  any at, entry in download.progress.entry_list() {
+    entry.key == note and is_first_of(download, interests, range, at, download.progress.size)
+  }
+}
+
 // The priority of the recording at this position in the download, if it has an unsent piece.
 spec fn priority_at(
   download: Download,
@@ -154,7 +253,7 @@ spec fn priority_at(
 ) -> Priority? {
   entry = try download.progress.entry_list().get(at)
   if entry.value.is_all_sent() { return none }
-  priority_of(entry.key, entry.value, Spread.of(download.map), range, interests.get(entry.key))
+  priority_of(entry.key, entry.value, download.map.keyboard, range, interests.get(entry.key))
 }
 
 // Whether it has the least priority of the first `count` recordings, and is the earliest in a tie.
@@ -174,61 +273,4 @@ spec fn is_first_of(
 
 spec fn has_unsent_piece(download: Download, note: Note) -> Bool {
   download.progress.get(note) is some(progress) and progress.sent < progress.recording.pieces.size
-}
-
-spec fn tier_number(download: Download, range: KeyRange, note: Note) -> Int {
-  2 * Int(not lacks_spread_beginning(download, note)) + Int(not range.has(note))
-}
-
-fn priority_of(
-  note: Note,
-  progress: Progress,
-  spread: Spread,
-  range: KeyRange,
-  interest: Interest,
-) -> Priority {
-  stage = stage_of(progress.is_beginning_sent(), spread.has(note), interest.level)
-  depth = match stage {
-    :spread_beginning => -interest.cover_turn
-    :played_beginning | :near_beginning => 0
-    :other_beginning => halvings_to_reach(note, spread.keyboard)
-    :played_tail | :other_tail => progress.sent
-  }
-
-  Priority {
-    tier: Int(tier_of(stage, range.has(note))),
-    stage: Int(stage),
-    depth,
-    age: -interest.turn,
-    from_middle_c: (note.key - middle_c).abs(),
-  }
-}
-
-table tier_of(stage: Stage, is_in_range: Bool) -> Tier {
-  :spread_beginning | true  => :spread_inside
-  :spread_beginning | false => :spread_outside
-  _                 | true  => :rest_inside
-  _                 | false => :rest_outside
-}
-
-table stage_of(is_tail: Bool, is_in_spread: Bool, level: Level) -> Stage {
-  false | true  | _                   => :spread_beginning
-  false | false | :played             => :played_beginning
-  false | false | :near               => :near_beginning
-  false | false | :untouched          => :other_beginning
-  true  | _     | :played             => :played_tail
-  true  | _     | :near or :untouched => :other_tail
-}
-
-// Returns 0 for the middle strength, 1 for the middle of each half, and so on.
-fn halvings_to_reach(note: Note, keyboard: Keyboard) -> Int {
-  var low = 1, high = Int(keyboard.strengths), halvings = 0
-  while low < high {
-    middle = (low + high) / 2
-    if note.strength == middle { break }
-    if note.strength < middle { high = middle - 1 } else { low = middle + 1 }
-    halvings += 1
-  }
-
-  halvings
 }
