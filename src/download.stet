@@ -12,7 +12,7 @@ pub data Progress {
   has_gone_back: Bool = false,  // Whether damage has ever lowered `sent`.
 } where verified <= sent <= recording.pieces.size
 
-pub fn Progress.is_playable(self) -> Bool { @verified >= @recording.beginning_pieces }
+pub fn Progress.is_beginning_verified(self) -> Bool { @verified >= @recording.beginning_pieces }
 pub fn Progress.is_complete(self) -> Bool { @verified == @recording.pieces.size }
 pub fn Progress.is_beginning_sent(self) -> Bool { @sent >= @recording.beginning_pieces }
 pub fn Progress.is_all_sent(self) -> Bool { @sent == @recording.pieces.size }
@@ -27,10 +27,11 @@ fn Progress.is_out_of_turn(self, count: Size) -> Bool {
 pub type Download { pub readonly progress: Map<Note, Progress>, pub readonly map: StandIns }
   claim every note: Note { @progress.has(note) == @map.keyboard.has(note) }
   claim every note: Note {
-    @map.playable.has(note) == (@progress.get(note) is some(progress) and progress.is_playable())
+    @map.available.has(note)
+      == (@progress.get(note) is some(progress) and progress.is_beginning_verified())
   }
   claim every method {
-    stand_ins.is_no_worse(@map.keyboard, old @map.sources, @map.sources)
+    stand_ins.map_is_no_worse(@map.keyboard, old @map.sources, @map.sources)
       and @map.max_shift == old @map.max_shift
   }
   // Reports are always checked against the recordings that the download began with.
@@ -151,12 +152,12 @@ pub fn Download.verify(edit self, note: Note, count: Size, digest: Digest) -> Ve
     return :damaged
   }
 
-  was_playable = progress.is_playable()
+  was_available = progress.is_beginning_verified()
   progress.sent = max(progress.sent, count)
   progress.verified = max(progress.verified, count)
-  is_newly_playable = progress.is_playable() and not was_playable
+  is_newly_available = progress.is_beginning_verified() and not was_available
   @progress[note] = progress
-  :intact(if is_newly_playable { @map.add(note) } else { [] })
+  :intact(if is_newly_available { @map.add(note) } else { [] })
 }
 
 pub fn Download.is_all_sent(self) -> Bool { @progress.all((_, progress) => progress.is_all_sent()) }

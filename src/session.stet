@@ -68,11 +68,6 @@ spec fn last_source(lines: [Line], note: Note) -> Note? {
   last_source(lines[..lines.size - 1], note)
 }
 
-spec fn is_no_worse(keyboard: Keyboard, note: Note, before: Note?, now: Note) -> Bool {
-  was = before else return true
-  is_as_good(keyboard, note, now, was)
-}
-
 pub fn Session.new(library: Library, max_shift: Semitones, ahead: Duration) -> Session {
   claim every note: Note { result.told(note) is none }
   claim result.download.map.max_shift == max_shift
@@ -115,8 +110,10 @@ pub fn Session.answer(edit self, command: Command) -> Reply fails Refusal {
         recording_of(@download, source) is some(recording)
           and verified_pieces(@download, source) >= recording.beginning_pieces
           and (source.key - note.key).abs() <= old @download.map.max_shift
-          and is_no_worse(@download.map.keyboard, note, (old self).told(note), source)
           and @told(note) == source
+          and if (old self).told(note) is some(was) {
+            is_as_good(@download.map.keyboard, note, source, was)
+          }
       }
     }
   }
@@ -342,7 +339,8 @@ fn Session.play(edit self, note: Note) -> List<Line> fails Refusal {
 fn Session.hold(edit self, number: VoiceNumber, voice: Voice) -> List<Line> fails Refusal {
   map = @download.map
   if not map.keyboard.has(voice.note) or not map.keyboard.has(voice.source) { fail :no_such_note }
-  if not map.playable.has(voice.source) or voice.note.pitch_distance(voice.source) > map.max_shift {
+  if not map.available.has(voice.source)
+      or voice.note.pitch_distance(voice.source) > map.max_shift {
     fail :no_such_stand_in
   }
 

@@ -50,10 +50,10 @@ fn Spread.position_in_run(self, note: Note) -> Int {
 pub proof fn spread_makes_every_note_sound(map: StandIns, note: Note) {
   require map.keyboard.has(note)
   require every recording: Note {
-    if Spread.of(map).has(recording) { map.playable.has(recording) }
+    if Spread.of(map).has(recording) { map.available.has(recording) }
   }
 
   claim map.sources.has(note)
 
-  prove map.playable.has(Spread.of(map).cover(note))
+  prove map.available.has(Spread.of(map).cover(note))
 }

@@ -4,15 +4,15 @@ import ./keyboard { Keyboard, Note, Semitones }
 pub type StandIns {
   pub readonly keyboard: Keyboard,
   pub readonly max_shift: Semitones,
-  pub readonly playable: Set<Note> = Set(),       // The recordings that have been added.
+  pub readonly available: Set<Note> = Set(),      // The recordings that have been added.
   pub readonly sources: Map<Note, Note> = Map(),  // A note that isn't here is still silent.
 }
   claim every note, source in @sources {
-    @keyboard.has(note) and @playable.has(source) and (note.key - source.key).abs() <= @max_shift
+    @keyboard.has(note) and @available.has(source) and (note.key - source.key).abs() <= @max_shift
   }
   // Each note has the best recording within reach, so the order of arrival doesn't matter.
   claim every note: Note {
-    every other in @playable {
+    every other in @available {
       if @keyboard.has(note) and note.pitch_distance(other) <= @max_shift {
         @sources.get(note) is some(source)
           and is_as_good(@keyboard, note, source, other)
@@ -22,7 +22,7 @@ pub type StandIns {
       }
     }
   }
-  claim every method { is_no_worse(@keyboard, old @sources, @sources) }
+  claim every method { map_is_no_worse(@keyboard, old @sources, @sources) }
 
 // Whether `a` is nearer to the note than `b`, or as near and shifted no further. A semitone counts
 // 1 and a step of strength counts 16 / strengths, so both are multiplied by the strengths here.
@@ -34,7 +34,7 @@ pub spec fn is_as_good(keyboard: Keyboard, note: Note, a: Note, b: Note) -> Bool
 }
 
 // No note has gone silent or has a worse match.
-pub spec fn is_no_worse(
+pub spec fn map_is_no_worse(
   keyboard: Keyboard,
   before: Map<Note, Note>,
   after: Map<Note, Note>,
@@ -47,8 +47,8 @@ pub spec fn is_no_worse(
 // A client that resumes, and reports every beginning that it had, gets a map that's no worse.
 pub proof fn resuming_is_no_worse(before: StandIns, after: StandIns) {
   require after.keyboard == before.keyboard and after.max_shift >= before.max_shift
-  require every recording in before.playable { after.playable.has(recording) }
-  claim is_no_worse(before.keyboard, before.sources, after.sources)
+  require every recording in before.available { after.available.has(recording) }
+  claim map_is_no_worse(before.keyboard, before.sources, after.sources)
 }
 
 // The nearer is better, and then the less shifted. A tie goes to the higher and then the softer
@@ -71,11 +71,11 @@ pub fn StandIns.new(keyboard: Keyboard, max_shift: Semitones) -> StandIns {
   StandIns { keyboard, max_shift }
 }
 
-// Makes a recording playable, and returns the notes that have moved to it.
+// Makes a recording available, and returns the notes that have moved to it.
 pub fn StandIns.add(edit self, recording: Note) -> List<Note> {
   claim @keyboard == old @keyboard and @max_shift == old @max_shift
   claim every note: Note {
-    @playable.has(note) == (note == recording or (old @playable).has(note))
+    @available.has(note) == (note == recording or (old @available).has(note))
   }
 
   // A client that applies these changes has the same map as the server.
@@ -89,7 +89,7 @@ pub fn StandIns.add(edit self, recording: Note) -> List<Note> {
 
   moved = @keyboard.notes().filter(note => @would_improve(note, recording))
   for note in moved { @sources[note] = recording }
-  @playable.add(recording)
+  @available.add(recording)
   moved
 }
 
