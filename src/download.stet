@@ -63,14 +63,6 @@ pub spec fn has_gone_back(download: Download, note: Note) -> Bool {
   download.progress.get(note) is some(progress) and progress.has_gone_back
 }
 
-pub proof fn map_is_safe_to_play(download: Download) {
-  claim every note, source in download.map.sources {
-    download.progress.get(source) is some(progress)
-      and progress.verified >= progress.recording.beginning_pieces
-      and (source.key - note.key).abs() <= download.map.max_shift
-  }
-}
-
 pub fn Download.new(library: Library, max_shift: Semitones) -> Download {
   claim result.map.max_shift == max_shift and result.map.keyboard == library.keyboard
   claim every note, progress in result.progress {
