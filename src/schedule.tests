@@ -1,4 +1,5 @@
-import ./holding { Holding }
+import ./connection_model { ConnectionModel }
+import ./library { Library }
 import ./protocol { Command }
 import ./samples
 import ./session { Session }
@@ -142,7 +143,8 @@ table covering_key(key: Int) -> Int {
   else    => 63
 }
 
-// Where a recording's next piece comes in the order that README.md and NOTES.md give.
+// Where a recording's next piece comes in the order that README.md and NOTES.md give, once
+// `sent` bytes of it have been sent.
 fn rank(note: Note, sent: Int, plays: [Note]) -> (Int, Int, Int, Int) {
   covers = note.strength == 4 and covering_key(note.key) == note.key
   played = plays.find_last_where(play => play == note)
@@ -151,7 +153,7 @@ fn rank(note: Note, sent: Int, plays: [Note]) -> (Int, Int, Int, Int) {
   )
   covered = plays.find_last_where(play => covering_key(play.key) == note.key)
 
-  (group, depth) = match (sent < 2, played, near) {
+  (group, depth) = match (sent < 80, played, near) {
     (true, _, _) if covers => (1, -(covered else -1))
     (true, some(_), _) => (2, 0)
     (true, none, some(_)) => (3, 0)
@@ -163,37 +165,67 @@ fn rank(note: Note, sent: Int, plays: [Note]) -> (Int, Int, Int, Int) {
   (group, depth, -(played else near else -1), (note.key - 60).abs())
 }
 
+// A session for that piano, whose every piece is checked against `rank` and the model.
+type Trial {
+  library: Library,
+  session: Session,
+  model: ConnectionModel,
+  plays: List<Note> = [],
+  order: List<Note> = [],  // The recording of each piece so far.
+}
+
+fn Trial.new(ahead_ms: Int) -> Trial {
+  library = samples.library_of(seven_by_seven)
+  Trial {
+    library,
+    session: Session(library, 1, Duration.from_ms(ahead_ms)),
+    model: ConnectionModel { ahead: ahead_ms },
+  }
+}
+
+// It's for any command but `next`.
+fn Trial.send(edit self, command: Command) {
+  if command is :play(note) | :hold(_, Voice { note, .. }) { @plays.push(note) }
+  reply = @session.answer(command)
+  expect reply is :lines([.., :ok])
+  @model.hear(command, reply)
+}
+
+fn Trial.rank_of(self, note: Note) -> (Int, Int, Int, Int) {
+  rank(note, @model.bytes_sent(note), @plays)
+}
+
 // The recordings that needn't wait for any other, if no voice is short.
-fn contenders(sent: Map<Note, Int>, holding: Holding) -> List<Note> {
-  unsent = sent.keys().filter(note => sent[note] < 4)
-  spread = unsent.filter(note => rank(note, sent[note], []).0 == 1)
+fn Trial.contenders(self) -> List<Note> {
+  unsent = seven_by_seven.notes().filter(note => @model.bytes_sent(note) < 144)
+  spread = unsent.filter(note => rank(note, @model.bytes_sent(note), []).0 == 1)
   allowed = if spread.is_empty() { unsent } else { spread }
-  inside = allowed.filter(note => not holding.is_outside(note))
+  inside = allowed.filter(note => not @model.is_outside(note))
   if inside.is_empty() { allowed } else { inside }
 }
 
-fn expect_most_urgent(
-  edit session: Session,
-  edit sent: Map<Note, Int>,
-  edit holding: Holding,
-  plays: [Note],
-) {
-  notes = contenders(sent, holding)
-  ranks = notes.map(note => rank(note, sent[note], plays))
-  reply = session.answer(:next)
+fn Trial.expect_most_urgent(edit self) {
+  notes = @contenders()
+  ranks = notes.map(note => @rank_of(note))
+  reply = @session.answer(:next)
   if reply is :piece(note, piece) {
-    expect piece.offset == 40 * sent[note]
-    if holding.shortest() is some(shortest) and ranks.all(other => other.0 > 1) {
-      expect note == shortest
+    expect piece.offset == @model.bytes_sent(note) and piece.size == min(40, 144 - piece.offset)
+    if @model.first_to_run_out() is some(first) and ranks.all(other => other.0 > 1) {
+      expect note == first
     } else {
-      expect notes.has(note) and rank(note, sent[note], plays) == ranks.min()
+      expect notes.has(note) and @rank_of(note) == ranks.min()
     }
 
-    holding.hear(:next, reply)
-    sent.increment(note)
+    @model.hear(:next, reply)
+    @order.push(note)
   } else {
     expect ranks.is_empty()
   }
+}
+
+fn Trial.expect_to_finish(edit self) {
+  for _ in 0..=49 * 4 { @expect_most_urgent() }
+  expect seven_by_seven.notes().all(note => @model.bytes_sent(note) == 144)
 }
 
 type UpToSix = Int where 0 <= it <= 6
@@ -201,26 +233,16 @@ type UpToSix = Int where 0 <= it <= 6
 test "each piece is the most urgent, whatever has been played" (
   steps: List<(UpToSix, UpToSix, UpToSix)>,
 ) {
-  var session = Session(samples.library_of(seven_by_seven), 1, 1s)
-  var sent = Map.of(seven_by_seven.notes(), note => (note, 0)), plays = List<Note>()
-  var holding = Holding { ahead: 1000 }
+  var trial = Trial(1000)
   for (key, strength, count) in steps {
     // The first note is played before `start`.
-    note = Note { key: 57 + key, strength: 1 + strength }
-    plays.push(note)
-    _ = session.answer(:play(note))
-    _ = session.answer(:start)
-    for _ in 0..count {
-      expect_most_urgent(edit session, edit sent, edit holding, plays)
-    }
+    trial.send(:play(Note { key: 57 + key, strength: 1 + strength }))
+    trial.send(:start)
+    for _ in 0..count { trial.expect_most_urgent() }
   }
 
-  _ = session.answer(:start)
-  for _ in 0..=49 * 4 {
-    expect_most_urgent(edit session, edit sent, edit holding, plays)
-  }
-
-  expect sent.all((_, count) => count == 4)
+  trial.send(:start)
+  trial.expect_to_finish()
 }
 
 type HeldStep { key: UpToSix, strength: UpToSix, wait: UpToSix, count: UpToSix }
@@ -228,38 +250,27 @@ type HeldStep { key: UpToSix, strength: UpToSix, wait: UpToSix, count: UpToSix }
 // Each step holds a note, and gives the next of the ranges if any is left. Returns the recording of
 // each piece, in the order that they came.
 fn download_while_holding(ahead: UpToSix, steps: [HeldStep], ranges: [KeyRange]) -> List<Note> {
-  library = samples.library_of(seven_by_seven)
-  var holding = Holding { ahead: 160 + 200 * ahead }
-  var session = Session(library, 1, Duration.from_ms(holding.ahead))
-  var sent = Map.of(seven_by_seven.notes(), note => (note, 0)), plays = List<Note>()
-  _ = session.answer(:start)
+  var trial = Trial(160 + 200 * ahead)
+  trial.send(:start)
   for at, step in steps {
     HeldStep { key, strength, wait, count } = step
-    if ranges.get(at) is some(range) { holding.hear(:keys(range), session.answer(:keys(range))) }
+    if ranges.get(at) is some(range) { trial.send(:keys(range)) }
 
     // The client turns out to have the beginning of a recording that's in reach, and holds that.
     note = Note { key: 57 + key, strength: 1 + strength }
     source = Note { key: (note.key + strength % 3 - 1).clamp(57, 63), strength: 1 + count }
-    plays.push(note)
-    sent[source] = max(sent[source], 2)
     commands: List<Command> = [
-      :got(source, 80, library.recordings[source].pieces[1].digest),
-      :hold(6 - key, Voice { note, source, since: u32(holding.now) }),
+      :got(source, 80, trial.library.recordings[source].pieces[1].digest),
+      :hold(6 - key, Voice { note, source, since: u32(trial.model.now) }),
       :release(strength),
-      :time(u32(holding.now + 40 * wait)),
+      :time(u32(trial.model.now + 40 * wait)),
     ]
-    for command in commands { holding.hear(command, session.answer(command)) }
-    for _ in 0..count {
-      expect_most_urgent(edit session, edit sent, edit holding, plays)
-    }
+    for command in commands { trial.send(command) }
+    for _ in 0..count { trial.expect_most_urgent() }
   }
 
-  for _ in 0..=49 * 4 {
-    expect_most_urgent(edit session, edit sent, edit holding, plays)
-  }
-
-  expect sent.all((_, count) => count == 4)
-  holding.order
+  trial.expect_to_finish()
+  trial.order
 }
 
 test "each piece is the most urgent, whatever is held" (ahead: UpToSix, steps: List<HeldStep>) {

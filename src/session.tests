@@ -1,5 +1,5 @@
 import sha256
-import ./holding { Holding }
+import ./connection_model { ConnectionModel }
 import ./keyboard { Keyboard }
 import ./player { Player }
 import ./protocol
@@ -8,14 +8,14 @@ import ./samples
 const five_keys = Keyboard { lowest: 60, highest: 64, strengths: 2 }
 
 // What a connection's map should be, worked out from the client's commands alone.
-type Model {
+type MapModel {
   has_started: Bool = false,
   beginnings: Set<(Int, Int)> = Set(),
   // The end of each damaged piece, until it's reported again.
   awaited: Map<(Int, Int), Int> = Map(),
 }
 
-fn Model.hear(edit self, command: Command) {
+fn MapModel.hear(edit self, command: Command) {
   if command is :start { @has_started = true }
   :got(Note { key, strength }, size, digest) = command else return
   note = (key, strength)
@@ -29,7 +29,7 @@ fn Model.hear(edit self, command: Command) {
   }
 }
 
-fn Model.source(self, note: (Int, Int), player: Player) -> (Int, Int)? {
+fn MapModel.source(self, note: (Int, Int), player: Player) -> (Int, Int)? {
   if not @has_started { return none }
   in_reach = @beginnings.keys().filter(from => (from.0 - note.0).abs() <= player.max_shift)
   in_reach.min_by(from => (player.mismatch(note, from), -from.0, from.1))
@@ -40,8 +40,8 @@ type Link {
   library: Library,
   session: Session,
   player: Player,
-  model: Model = Model {},
-  holding: Holding = Holding { ahead: 1000 },
+  map_model: MapModel = MapModel {},
+  connection: ConnectionModel = ConnectionModel { ahead: 1000 },
 }
 
 fn Link.new(max_shift: Semitones) -> Link {
@@ -74,17 +74,19 @@ fn Link.send(edit self, lines: Str) {
       }
     }
 
-    @model.hear(command)
-    @holding.hear(command, reply)
+    @map_model.hear(command)
+    @connection.hear(command, reply)
     @expect_map_of_model()
   }
 }
 
 fn Link.expect_short_voice_first(self, reply: Reply) {
-  shortest = @holding.shortest() else return
+  first = @connection.first_to_run_out() else return
   spread = Spread { keyboard: five_keys, max_shift: @player.max_shift }
-  if five_keys.notes().all(note => not spread.has(note) or (@holding.sent.get(note) else 0) >= 80) {
-    expect reply is :piece(note, piece) and note == shortest and piece.offset == @holding.sent[note]
+  if five_keys.notes().all(note => not spread.has(note) or @connection.bytes_sent(note) >= 80) {
+    expect reply is :piece(note, piece)
+      and note == first
+      and piece.offset == @connection.bytes_sent(note)
   } else {
     expect reply is :piece(note, piece) and spread.has(note) and piece.offset < 80
   }
@@ -93,10 +95,10 @@ fn Link.expect_short_voice_first(self, reply: Reply) {
 fn Link.expect_range_first(self, reply: Reply) {
   :piece(note, piece) = reply else return
   spread = Spread { keyboard: five_keys, max_shift: @player.max_shift }
-  is_excused = (spread.has(note) and piece.offset < 80) or @holding.shortest() == note
-  if @holding.is_outside(note) and not is_excused {
+  is_excused = (spread.has(note) and piece.offset < 80) or @connection.first_to_run_out() == note
+  if @connection.is_outside(note) and not is_excused {
     expect five_keys.notes()
-      .all(other => @holding.is_outside(other) or @holding.sent.get(other) == 144)
+      .all(other => @connection.is_outside(other) or @connection.bytes_sent(other) == 144)
   }
 }
 
@@ -105,7 +107,7 @@ fn Link.expect_map_of_model(self) {
     for strength in 1..=2 {
       note = (key, strength)
       source = if @player.announced.has(note) { @player.map.get(note) } else { none }
-      expect source == @model.source(note, @player)
+      expect source == @map_model.source(note, @player)
     }
   }
 }
@@ -135,14 +137,14 @@ fn Link.take_step(edit self, step: Step) {
     :play(key, is_loud) => @send("play {60 + key} {if is_loud { 2 } else { 1 }}\n")
     :hold(number, key, is_loud, wait) => {
       line =
-        @player.hold(number, (60 + key, if is_loud { 2 } else { 1 }), @holding.now + waits[wait])
+        @player.hold(number, (60 + key, if is_loud { 2 } else { 1 }), @connection.now + waits[wait])
       @send(line)
     }
     :release(number) => {
       line = @player.release(number)
       @send(line)
     }
-    :wait(wait) => @send("time {@holding.now + waits[wait]}\n")
+    :wait(wait) => @send("time {@connection.now + waits[wait]}\n")
     :keys(low, width) => @send("keys {60 + low} {60 + low + width}\n")
     :damage => @player.damages_next_piece = true
     :damage_hash => @player.damages_next_hash = true
@@ -152,8 +154,8 @@ fn Link.take_step(edit self, step: Step) {
     }
     :reconnect => {
       @session = Session(@library, @player.max_shift, 1s)
-      @model = Model {}
-      @holding = Holding { ahead: 1000 }
+      @map_model = MapModel {}
+      @connection = ConnectionModel { ahead: 1000 }
       greeting = @player.resume()
       @send(greeting)
     }

@@ -1,18 +1,18 @@
-// A plain model of one connection's voices and range, for the files in ./samples. It follows the
-// commands and their replies, and shares no arithmetic with the server.
+// A plain model of one connection, for the files in ./samples: what's sent and verified, the voices
+// and the range. It follows the commands and their replies, and shares no arithmetic with the
+// server.
 import ./keyboard { Note }
 import ./protocol { Command, Line }
 import ./session { Reply }
 import ./voice { Voice }
 
-pub data Holding {
+pub data ConnectionModel {
   ahead: Int,  // In milliseconds.
   now: Int = 0,
   range: (Int, Int) = (0, 127),
   voices: Map<Int, Voice> = Map(),
   sent: Map<Note, Int> = Map(),  // These two count each file's bytes.
   verified: Map<Note, Int> = Map(),
-  order: List<Note> = [],  // The recording of each piece so far.
 }
 
 const file_size = 144
@@ -26,10 +26,14 @@ fn runs_out(voice: Voice, bytes: Map<Note, Int>) -> Int {
   voice.since + length * 10_000 / speeds[4 + voice.note.key - voice.source.key]
 }
 
-pub fn Holding.is_outside(self, note: Note) -> Bool { note.key < @range.0 or note.key > @range.1 }
+pub fn ConnectionModel.bytes_sent(self, note: Note) -> Int { @sent.get(note) else 0 }
 
-// The recording of the short voice that should be served first.
-pub fn Holding.shortest(self) -> Note? {
+pub fn ConnectionModel.is_outside(self, note: Note) -> Bool {
+  note.key < @range.0 or note.key > @range.1
+}
+
+// The recording of the short voice that should be served first, if any voice is short.
+pub fn ConnectionModel.first_to_run_out(self) -> Note? {
   short = @voices.keys().filter(number => {
     voice = @voices[number]
     @sent[voice.source] < file_size and runs_out(voice, @sent) < @now + @ahead
@@ -44,7 +48,7 @@ pub fn Holding.shortest(self) -> Note? {
 }
 
 // Also checks that just the right voices are cut.
-pub fn Holding.hear(edit self, command: Command, reply: Reply) {
+pub fn ConnectionModel.hear(edit self, command: Command, reply: Reply) {
   var expected = List<Line>()
   match (command, reply) {
     (:hold(number, voice), _) => {
@@ -63,13 +67,10 @@ pub fn Holding.hear(edit self, command: Command, reply: Reply) {
       }
     }
     (:keys(range), _) => @range = (range.low, range.high)
-    (:next, :piece(note, piece)) => {
-      @sent[note] = piece.offset + piece.size
-      @order.push(note)
-    }
+    (:next, :piece(note, piece)) => @sent[note] = piece.offset + piece.size
     (:got(note, size, _), :lines([.., :ok])) => {
       @verified[note] = max(@verified.get(note) else 0, size)
-      @sent[note] = max(@sent.get(note) else 0, size)
+      @sent[note] = max(@bytes_sent(note), size)
     }
     (:got(note, size, _), :lines([:damaged(_, kept)])) => if kept < size <= kept + 40 {
       @sent[note] = kept
