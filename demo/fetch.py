@@ -12,7 +12,7 @@ import re
 import socket
 import stat
 import sys
-from collections import defaultdict, deque
+from collections import deque
 from pathlib import Path
 
 WINDOW = 8  # More pieces on their way fill a longer link, and fewer make steering quicker.
@@ -92,17 +92,28 @@ class Folder:
             if file.tell() < end:
                 stop_for_change(path)
 
-    def write(self, note, offset, piece):
-        """Keeps the file's first `offset` bytes, and puts the piece in place of the rest."""
+    def open_plain(self, note, kept):
+        """Opens a recording for appending, as a plain file that has at least its first `kept` bytes."""
         path = self.path(note)
-        if self.size(note) < offset:
+        if self.size(note) < kept:
             stop_for_change(path)
         if os.path.lexists(path) and not is_plain_file(path.lstat()):
-            replace_link(path, offset)
+            replace_link(path, kept)
         # Another program may have made a link since that test.
-        with open(path, "ab", opener=open_without_following) as file:
-            if not is_plain_file(os.fstat(file.fileno())):
-                stop_for_change(path)
+        file = open(path, "ab", opener=open_without_following)
+        if not is_plain_file(os.fstat(file.fileno())):
+            file.close()
+            stop_for_change(path)
+        return file
+
+    def keep_only(self, note, size):
+        """Leaves a plain file with just the first `size` bytes of what was there."""
+        with self.open_plain(note, size) as file:
+            file.truncate(size)
+
+    def write(self, note, offset, piece):
+        """Keeps the file's first `offset` bytes, and puts the piece in place of the rest."""
+        with self.open_plain(note, offset) as file:
             file.truncate(offset)
             file.write(piece)
 
@@ -112,6 +123,38 @@ class Folder:
             if found.hash.digest() == whole.hash.digest():
                 return
         stop_for_change(self.path(note))
+
+
+class Progress:
+    """Follows the server's two counts for one recording, so that the client knows which piece is due.
+
+    `verified` is the last report that the server answered with `ok`. `sent` ends where the server's
+    next piece will start. It grows with each piece, and returns to `verified` when the client has
+    resumed, or when the first unverified piece is damaged.
+    """
+
+    def __init__(self, size, piece_size):
+        self.size, self.piece_size = size, piece_size
+        self.sent = self.verified = Prefix()
+
+    def is_due(self, offset, size):
+        return offset == self.sent.size and 0 < size == min(self.piece_size, self.size - offset)
+
+    def add_piece(self, piece):
+        self.sent = self.sent.followed_by([piece])
+
+    def take_answer(self, report, word):
+        if word == "ok":
+            self.verified = report
+        elif report.size <= self.verified.size + self.piece_size:
+            # The server goes back for the first unverified piece, but not for those behind it.
+            self.continue_from_verified()
+
+    def continue_from_verified(self):
+        self.sent = self.verified
+
+    def is_complete(self):
+        return self.verified.size == self.size
 
 
 def stop_for_damage():
@@ -126,13 +169,8 @@ class Client:
         self.input = self.socket.makefile("rb")
         self.folder = folder
         self.played = played
-        self.piece_size = None
-        self.sizes = {}  # The size of each note's recording.
-        # For each note, what the server counts as sent, and as verified.
-        self.sent = defaultdict(Prefix)
-        self.verified = defaultdict(Prefix)
-        # For each `ok` or `damaged` to come, the note and prefix that it's about, if any.
-        self.unanswered = deque()
+        self.progress = {}  # By note.
+        self.unanswered = deque()  # The note and prefix of each report that's on its way.
         self.received = 0
 
     def send(self, *words):
@@ -150,64 +188,54 @@ class Client:
         return word, tuple(map(int, rest))
 
     def report(self, note, prefix):
-        self.sent[note] = prefix
         self.send("got", *note, prefix.size, prefix.hash.hexdigest())
         self.unanswered.append((note, prefix))
 
     def take_answer(self, word):
-        if report := self.unanswered.popleft():
-            note, prefix = report
-            if word == "ok":
-                self.verified[note] = prefix
-            elif prefix.size <= self.verified[note].size + self.piece_size:
-                # The server goes back for the first unverified piece, but not for those behind it.
-                self.sent[note] = self.verified[note]
+        note, prefix = self.unanswered.popleft()
+        self.progress[note].take_answer(prefix, word)
 
     def resume(self):
         self.send("hello")
-        _, (*_, self.piece_size) = self.read_line()
+        _, (*_, piece_size) = self.read_line()
         catalog = list(iter(self.read_line, ("ok", ())))
         for _, (key, strength, size, beginning) in catalog:
-            self.sizes[key, strength] = size
-            self.resume_file((key, strength), size, beginning)
+            self.progress[key, strength] = Progress(size, piece_size)
+            self.resume_file((key, strength), beginning)
 
-    def resume_file(self, note, size, beginning):
+    def resume_file(self, note, beginning):
+        progress = self.progress[note]
         found = self.folder.size(note)
-        held = size if found >= size else found - found % self.piece_size
+        held = progress.size if found >= progress.size else found - found % progress.piece_size
         prefix = Prefix()
         # The beginning is reported by itself too, in case the tail is damaged.
         for end in sorted({min(beginning, held), held} - {0}):
             prefix = prefix.followed_by(self.folder.read(note, prefix.size, end))
             self.report(note, prefix)
             self.take_answer(self.read_line()[0])
-        self.sent[note] = self.verified[note]
+        progress.continue_from_verified()
 
         # A symbolic link goes even if it's intact, since it may lead to a file that's yet to be mended.
-        if found > size or self.folder.path(note).is_symlink():
-            self.folder.write(note, self.verified[note].size, b"")
-
-    def is_due(self, note, offset, size):
-        """Whether that's the next piece of one of the recordings."""
-        return (
-            note in self.sizes
-            and offset == self.sent[note].size
-            and 0 < size == min(self.piece_size, self.sizes[note] - offset)
-        )
+        if found > progress.size or self.folder.path(note).is_symlink():
+            self.folder.keep_only(note, progress.verified.size)
 
     def store(self, note, offset, size):
-        if not self.is_due(note, offset, size):
+        progress = self.progress.get(note)
+        if progress is None or not progress.is_due(offset, size):
             stop_for_damage()
         piece = self.input.read(size)
         self.folder.write(note, offset, piece)
         self.received += size
-        self.report(note, self.sent[note].followed_by([piece]))
+        progress.add_piece(piece)
+        self.report(note, progress.sent)
 
     def download(self):
-        for command in [("start",), *(("play", *note) for note in self.played)]:
-            self.send(*command)
-            self.unanswered.append(None)
+        self.send("start")
+        for note in self.played:
+            self.send("play", *note)
         for _ in range(WINDOW):
             self.send("next")
+        opening_oks = 1 + len(self.played)  # Those for `start` and `play` come ahead of any report's.
         waits = 0  # Since the last piece.
         while True:
             match self.read_line():
@@ -220,6 +248,8 @@ class Client:
                 case "wait", () if waits < WINDOW - 1:
                     self.send("next")
                     waits += 1
+                case "ok", () if opening_oks:
+                    opening_oks -= 1
                 case "ok" | "damaged" as word, _ if self.unanswered:
                     self.take_answer(word)
                 case "map", (key, strength, from_key, from_strength):
@@ -233,24 +263,30 @@ class Client:
                     stop_for_damage()
 
     def is_all_verified(self):
-        return all(self.verified[note].size == size for note, size in self.sizes.items())
+        return all(progress.is_complete() for progress in self.progress.values())
 
     def finish(self):
         """The server only knows that each file was right once, so this takes a last look."""
-        for note in self.sizes:
-            self.folder.check(note, self.verified[note])
+        for note, progress in self.progress.items():
+            self.folder.check(note, progress.verified)
         self.show("complete")
 
     def show(self, event):
         print(f"{self.received} bytes: {event}")
 
 
-if len(sys.argv) < 3:
-    sys.exit(__doc__)
-played = [tuple(map(int, note.split("-"))) for note in sys.argv[3:]]
-try:
-    client = Client(sys.argv[1], Folder(Path(sys.argv[2])), played)
-    client.resume()
-    client.download()
-except OSError as error:
-    sys.exit(f"the download stopped: {error}")
+def main(arguments):
+    if len(arguments) < 2:
+        sys.exit(__doc__)
+    address, folder, *notes = arguments
+    played = [tuple(map(int, note.split("-"))) for note in notes]
+    try:
+        client = Client(address, Folder(Path(folder)), played)
+        client.resume()
+        client.download()
+    except OSError as error:
+        sys.exit(f"the download stopped: {error}")
+
+
+if __name__ == "__main__":
+    main(sys.argv[1:])
