@@ -1,16 +1,25 @@
 # Play While It Downloads
 
-A TCP server that sends a huge sampled piano in an order that makes it playable early. It tells each
-client which recordings can stand in for those that haven't arrived, and follows what the musician
-plays. On a piano of 10 GB (88 keys at 16 strengths), every note sounds after the first 3 MB.
+A sampled piano has a recording of every key at several strengths, and downloading them all can take an
+hour. This TCP server lets a musician play long before that. It first sends the beginnings of a few
+recordings, whose pitch can be shifted to cover the keyboard. As more arrive, it sends the musician's
+player a *map* of which recording should stand in for each note, and it sends first what they're playing.
+On a piano of 10 GB (88 keys at 16 strengths), every note sounds after the first 3 MB.
 
-## Running it
+The project has the server and a demo client, which saves the files but makes no sound. To write a
+player, start with [the protocol](#the-protocol) and demo/fetch.py.
+
+## Try it
+
+You need Stet, Python 3.10 or later, and a Unix-like system. From the project's top folder, build the
+server, make a toy piano and serve it:
 
     stet build
     python3 demo/make_piano.py tmp/piano
     tmp/main --listen 127.0.0.1:9000 --piano tmp/piano
 
-In another terminal, download it as a musician who has played key 61 at strength 3:
+Once it says that it's listening, open another terminal in the same folder. Download the piano to
+tmp/copy, as a musician who has played key 61 at strength 3:
 
     $ python3 demo/fetch.py 127.0.0.1:9000 tmp/copy 61-3
     512352 bytes: 61-3 plays 59-2
@@ -18,9 +27,54 @@ In another terminal, download it as a musician who has played key 61 at strength
     1344924 bytes: 61-3 plays 61-3
     16907616 bytes: complete
 
+The note first borrows the recording of key 59, and soon gets its own. If you interrupt the download, the
+same command resumes it.
+
+**The demo client overwrites, without asking, any file in the folder that has a recording's name and
+differs from that recording.** So don't give it a folder that holds another piano.
+
+Its arguments are `HOST:PORT FOLDER [KEY-STRENGTH ...]`, where each `KEY-STRENGTH` is a note to report as
+played. A malformed argument may end in a Python traceback.
+
+## What's proved, and what's only tested
+
+Stet proves these of the server's answers on one connection, whatever commands the client sends. A piece
+is *verified* once the client has reported the right hash for it.
+
+- The map never names a recording whose beginning is unverified, or one that would be shifted further
+  than the operator allows.
+- In the map, a note never goes silent or moves to a [worse match](#the-stand-ins).
+- The server says `complete` exactly when the client asks for more and every piece is verified. By then
+  every note has been told to play its own recording.
+- Nothing is sent ahead of the few beginnings that cover the keyboard, and once they're verified, every
+  note has a recording to play.
+- After those, a held note that's short of sound goes first, and then the keys that the musician can
+  reach. A held note is only cut off when it has played all of its verified sound.
+
+The proofs don't say that a download ends, or how soon the piano is playable. These are only tested:
+
+- Downloads finish despite damaged pieces, damaged hashes, reconnections, held notes and changes to the
+  keys in reach. After every reply, the tests compare the map and the cuts with plain models.
+- The rest of [the order](#the-order), and how playing steers it, agree with a plain model.
+- The server finds the piano's files, reads their WAV headers, and refuses a piano that's broken or has
+  a file that's cut short.
+- It parses options and commands, answers `hello`, gives the right error codes, and reads each piece from
+  the right place in its file.
+- It copes with several clients at once, idle clients, a shutdown and the largest keyboard. When it's
+  full it turns newcomers away, and those who were let in fit in memory.
+- The demo client ends with a right copy or stops, despite files that change, a second client, links and
+  damaged `piece` lines. None of it is proved.
+
+[The proofs in detail](#the-proofs-in-detail) has the finer claims, and says where they stop. To run
+every check, use `stet prove --thorough` and then `stet test --thorough --scripts`.
+
+## Serving your own piano
+
 A piano is a folder of files named `KEY-STRENGTH.wav`. Keys are MIDI numbers, from 0 to 127, and
-strengths count up from 1, the softest, to at most 127. A *note* is a key at one strength. The server
-reads all of the files before it listens, which took 17 s for 10 GB, and keeps only their checksums.
+strengths count up from 1, the softest, to at most 127. A *note* is a key at one strength. Its recording is
+sent in *pieces*. The first of them make up its *beginning*, and the rest are its *tail*. The server reads
+all of the files before it listens, which took 17 s for 10 GB, and keeps only their checksums.
+[NOTES.md](NOTES.md) says which files it refuses, and has the other rules that aren't here.
 
 | Option | Default | Meaning |
 |-|-|-|
@@ -28,41 +82,6 @@ reads all of the files before it listens, which took 17 s for 10 GB, and keeps o
 | `--beginning` | 500ms | How much sound makes a recording playable, rounded up to whole pieces |
 | `--piece-bytes` | 65536 | The size of a piece, up to 1 MiB |
 | `--ahead` | 1s | How far ahead of its playing a held note's sound is sent |
-
-### What's trusted in a recording's header
-
-Beginnings and voices are timed by the recording's *rate*, in bytes per second.
-
-- For PCM and floating-point sound, plain or extensible, that's the header's frames per second
-  (`nSamplesPerSec`) times its bytes per frame (`nBlockAlign`).
-- If that's 0 or over 4294967295, and for other formats, it's the header's bytes per second
-  (`nAvgBytesPerSec`).
-
-The number of channels and the bits per sample are never read.
-
-A header may overstate its file's size by 8 bytes and a last byte of padding, if no chunk is cut. Padding
-ahead of the sound may be any byte. But in a file that's overstated, a letter as padding after the sound
-can't always be told from missing padding, so a whole recording may be refused as cut short. So is one
-whose bytes also read as an unpadded file that has lost some of its sound or loop points. Make the
-padding 0, or correct the size.
-
-## The demo client
-
-It saves the files and can resume, but makes no sound, holds no notes and gives no range. It needs a
-Unix-like system. When it can't go on, it *stops*: it says why in one line on standard error, and exits
-with 1. Run it again to mend the copy.
-
-- **Before it says `complete`, it reads every recording again.** If one went or changed during the
-  download, it stops and names it. A change after that last look at a file can't be caught, until the
-  next run.
-- **A second client on a folder that's in use stops,** and changes nothing. One that was killed keeps
-  nobody out.
-- **It never writes through a link.** A recording that's a symbolic link is replaced by a plain file, and
-  so is a hard link that needs mending. What's intact is copied, and not fetched again. The folder itself
-  may be a link.
-- **A damaged `piece` line ends in a right copy or a stop,** and never spoils what's verified. If the
-  line passes for another piece that's due, the stop may only come at the end, or after a minute of
-  silence.
 
 ## The order
 
@@ -190,47 +209,60 @@ Each octave up doubles the speed, and each octave down halves it, so 3 semitones
 - `time` cuts a voice if its **verified** sound runs out before now, unless all of its recording's
   sound is verified.
 
-## What's proved
+## WAV headers
 
-These hold of the answers that the server works out for one connection, whatever commands the client
-sends:
+Beginnings and voices are timed by the recording's *rate*, in bytes per second.
 
-- From the first `start` on, a client that applies each `map` line has exactly the server's map, and
-  every `start` gives all of it.
-- A `map` line never names a recording whose beginning is unverified, or one that's shifted beyond
-  `--max-shift`.
-- A note never goes silent, and never moves to a recording at a greater distance, or to one at the
-  same distance that's shifted further. It always has the best of the verified beginnings within
-  reach, by the three rules above.
-- `playable` comes once, after the `map` line that gives the last silent note a stand-in.
-- `complete` answers `next` exactly when every piece is verified, and by then every note has been
-  told to play its own recording.
-- Pieces count as verified only when a hash of the client's that covers them has matched the
-  server's. A match is enough, unless damage has made sending go back in that recording. From then
-  on, it counts only for the first unverified piece, once that piece has been sent again.
-- A `got` for a real piece is answered `ok` if its hash is right and the piece is now verified.
-  Otherwise it's answered `damaged`, with the number of bytes that are verified.
-- After `start`, `next` chooses a piece for as long as any is unsent, and skips none that's
-  unverified. If a recording's first unverified piece is reported damaged, sending goes back to it.
-- The piece that's chosen is sent under its own key, strength, offset and size, with that many bytes.
-- No other piece is chosen while part of a beginning in the spread is unsent, and once those
-  beginnings are verified, every note sounds.
-- While a voice is short, the piece that's chosen is part of a beginning in the spread, or else the
-  next piece for the short voice that runs out first. A tie goes to a recording inside the range, and
-  then to the lowest voice.
-- While a piece inside the range is unsent, none outside it is chosen, unless it's for the short voice
-  that runs out first, or is part of a beginning in the spread. Among those beginnings, the ones
-  inside go first.
-- The range is the last that was given, or else 0 to 127. `keys` gets `ok` and changes nothing else, so
-  no range makes a piece get skipped, or `wait` or `complete` come early.
-- Only `time` gets `cut` lines. They name, lowest first, exactly the held voices that have played all
-  of their verified sound and lack some of the rest. Rounding never cuts a voice early, and one that's
-  been released or cut isn't named until it's held again.
-- A `hold` is accepted exactly when it's of a note of the piano, and of a verified beginning within
-  `--max-shift`. The voice then keeps that note, recording and time until it's replaced, released or
-  cut. Now is the greatest time that has been given.
+- For PCM and floating-point sound, plain or extensible, that's the header's frames per second
+  (`nSamplesPerSec`) times its bytes per frame (`nBlockAlign`).
+- If that's 0 or over 4294967295, and for other formats, it's the header's bytes per second
+  (`nAvgBytesPerSec`).
 
-And of the rest:
+The number of channels and the bits per sample are never read.
+
+A whole recording may be refused as cut short if its header overstates its size and a letter pads one of
+its chunks. Make the padding 0, or correct the size.
+
+## The demo client
+
+It holds no notes and gives no range. When a download can't go on, the client *stops*: it says why in one
+line on standard error, and exits with 1. Run it again to mend the copy.
+
+- **Before it says `complete`, it reads every recording again.** If one went or changed during the
+  download, it stops and names it. A change after that last look at a file can't be caught, until the
+  next run.
+- **A second client on a folder that's in use stops,** and changes nothing. One that was killed keeps
+  nobody out.
+- **It never writes through a link.** A recording that's a symbolic link is replaced by a plain file, and
+  so is a hard link that needs mending. What's intact is copied, and not fetched again. The folder itself
+  may be a link.
+- **A damaged `piece` line ends in a right copy or a stop,** and never spoils what's verified. If the
+  line passes for another piece that's due, the stop may only come at the end, or after a minute of
+  silence.
+
+## The proofs in detail
+
+Besides [the main rules](#whats-proved-and-whats-only-tested), these hold of the answers that the server
+works out for one connection. Most are stated in src/session_rules.stet.
+
+- **The map.** From the first `start` on, a client that applies each `map` line has exactly the server's
+  map, and every `start` gives all of it. Each note has the best of the verified beginnings within reach.
+  `playable` comes once, after the line that gives the last silent note a stand-in.
+- **Reports.** Pieces are verified only by a matching hash that covers them. A match is enough, unless
+  damage has made sending go back in that recording, and then it has to come in its turn. A `got` for a
+  real piece gets `ok` if it's right and the piece is now verified, or else `damaged` with the verified size.
+- **Pieces.** After `start`, `next` brings a piece for as long as any is unsent, under its own key,
+  strength, offset and size. It skips none that's unverified, and goes back to a recording's first
+  unverified piece if that's reported damaged.
+- **The order.** Step 1 goes ahead of step 2, and step 2 ahead of the rest, with short voices in the
+  order that's given. A piece outside the range goes ahead of one inside only for those two steps, and
+  not within step 1. The range is the last that was given, and `keys` changes nothing else.
+- **Voices.** A `hold` is accepted exactly when it's of one of the piano's notes, and of a verified
+  beginning within reach. The voice keeps that note, recording and time until it's replaced, released or
+  cut. Now is the greatest time given. Only `time` cuts, and it names, lowest first, exactly the held voices
+  that have played all of their verified sound and lack some of the rest. Rounding never cuts one early.
+
+These are proved of other parts of the server:
 
 - A recording's pieces run from the first byte of its file to the last, and each hash is the SHA-256
   of the file up to the end of that piece. Its beginning has at least the time that was asked for,
@@ -256,27 +288,12 @@ And of the rest:
 - Beginnings and voices are timed by the sound's position and rate in its file, and voices by the speed
   for each shift too. Finding the position and rate, and the speeds, are only tested.
 - "The spread" means what the code says that it does. That it's the fewest keys is only tested.
+- That a `hold` counts as a `play`, that a voice that isn't short changes nothing else, and the order
+  on each side of a range are only tested.
 - They don't say that a reply comes, or that a download ends. If an index or a lookup failed its
   check at run time, that connection would end.
 
-## What's only tested
-
-- Finding the files, matching each to its note, reading WAV headers, and refusing a broken piano.
-- Telling a whole file from one that's cut short, at every cut of generated files.
-- Parsing options and commands, the reply to `hello`, and reading a piece from the right place.
-- The rest of the order, and how playing steers it, against a plain model of the list above. That
-  includes that a `hold` counts as a `play`, that a voice that isn't short changes nothing else, and
-  the order on each side of a range.
-- That downloads finish despite damaged pieces, damaged hashes, reconnections, held voices and changing
-  ranges. The test's client checks each line against SPEC.md's rules, and its map and its cuts are
-  compared with plain models after every reply.
-- The error codes, a full server, idle clients and shutting down.
-- Several clients at once, the largest keyboard, and that those who are let in fit in memory, with
-  every voice held.
-- All of the demo client, with files that change at random moments, two clients at once, tangles of
-  links and damaged `piece` lines.
-
-## What's checked at run time
+### What's checked at run time
 
 Each piece is checked against its CRC from startup, as it's read from the disk. Indexes and lookups
 that aren't proved safe are checked too, and so is the order of a recording's pieces, once at
