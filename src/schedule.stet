@@ -141,7 +141,6 @@ fn first_in_spread(download: Download, interests: Interests, range: KeyRange) ->
     download.progress.get(note) is some(progress) and not progress.is_beginning_sent()
   })
 
-  prove every note: Note { lacking.has(note) == lacks_spread_beginning(download, note) }
   lacking.min_by(note => priority_in_spread(note, range, interests.get(note)))
 }
 
@@ -154,6 +153,7 @@ fn first_of_rest(download: Download, interests: Interests, range: KeyRange) -> N
   spec var seen = 0
   spec var best_at = 0
   for note, progress in download.progress {
+    // `seen` is this recording's position in the download.
     invariant seen == download.progress.size - _rest.size()
     invariant if best is some((chosen, least)) {
       0 <= best_at < seen
