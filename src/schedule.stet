@@ -131,17 +131,36 @@ fn halvings_to_reach(note: Note, keyboard: Keyboard) -> Int {
   halvings
 }
 
+// This runs for every piece, so it builds no list of the spread.
 fn first_in_spread(download: Download, interests: Interests, range: KeyRange) -> Note? {
   claim match result {
     some(note) => is_first_in_spread(download, interests, range, note)
     none => every note: Note { not lacks_spread_beginning(download, note) }
   }
 
-  lacking = Spread.of(download.map).notes().filter(note => {
-    download.progress.get(note) is some(progress) and not progress.is_beginning_sent()
-  })
+  spread = Spread.of(download.map)
+  keyboard = spread.keyboard
+  var best: (Note, SpreadPriority)? = none
+  for key in keyboard.lowest..keyboard.highest + 1 {
+    invariant if best is some((chosen, least)) {
+      lacks_spread_beginning(download, chosen)
+        and least == priority_in_spread(chosen, range, interests.get(chosen))
+    }
 
-  lacking.min_by(note => priority_in_spread(note, range, interests.get(note)))
+    invariant every other: Note {
+      if other.key < key and lacks_spread_beginning(download, other) {
+        best is some((_, least)) and least <= priority_in_spread(other, range, interests.get(other))
+      }
+    }
+
+    note = Note { key, strength: keyboard.middle_strength() }
+    if not spread.has(note) or download.progress_of(note).is_beginning_sent() { continue }
+    priority = priority_in_spread(note, range, interests.get(note))
+    if best is some((_, least)) and least <= priority { continue }
+    best = (note, priority)
+  }
+
+  (try best).0
 }
 
 // Returns the recording that has the least priority, of those with an unsent piece.

@@ -29,20 +29,6 @@ pub fn Spread.has(self, note: Note) -> Bool {
   position == @max_shift or (position < @max_shift and note.key == @keyboard.highest)
 }
 
-pub fn Spread.notes(self) -> List<Note> {
-  claim every note: Note { result.has(note) == @has(note) }
-
-  var notes = List<Note>()
-  for key in @keyboard.lowest..@keyboard.highest + 1 {
-    invariant every other: Note { notes.has(other) == (@has(other) and other.key < key) }
-
-    note = Note { key, strength: @keyboard.middle_strength() }
-    if @has(note) { notes.push(note) }
-  }
-
-  notes
-}
-
 fn Spread.position_in_run(self, note: Note) -> Int {
   (note.key - @keyboard.lowest) % (2 * @max_shift + 1)
 }
